@@ -1,0 +1,30 @@
+// The triangle's geometry. Calendar weeks are numbered from 0, and a cohort has the number of the
+// week in which its people joined. An age is a number of weeks since then.
+
+pub data Spot { cohort: Int, age: Int }
+
+pub fn Spot.week(self) -> Int { @cohort + @age }
+
+// A cohort is a row, an age is a column, and a calendar week is a diagonal.
+pub type Axis = cohort | age | week
+
+pub data Line { axis: Axis, index: Int }
+
+// The row, the column or the diagonal that goes through this spot.
+pub fn Spot.line(self, axis: Axis) -> Line {
+  index = match axis {
+    :cohort => @cohort
+    :age => @age
+    :week => @week()
+  }
+
+  Line { axis, index }
+}
+
+pub fn Line.has(self, spot: Spot) -> Bool {
+  claim if @axis == :cohort { result == (spot.cohort == @index) }
+  claim if @axis == :age { result == (spot.age == @index) }
+  claim if @axis == :week { result == (spot.cohort + spot.age == @index) }
+
+  spot.line(@axis).index == @index
+}

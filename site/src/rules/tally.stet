@@ -1,0 +1,34 @@
+// A rate is kept as two whole counts, and is only divided to be shown. So there are no percentages
+// lying about that could be averaged by mistake.
+
+pub data Tally { returned: Int, people: Int } where 0 <= returned <= people
+
+// Combines tallies by adding up their counts, so that each person weighs the same.
+pub fn pool(tallies: [Tally]) -> Tally {
+  claim result.returned == tallies.sum(tally => tally.returned)
+  claim result.people == tallies.sum(tally => tally.people)
+
+  var total = Tally { returned: 0, people: 0 }
+  for tally in tallies {
+    total = Tally { returned: total.returned + tally.returned, people: total.people + tally.people }
+  }
+
+  total
+}
+
+// A tally of nobody has no rate, which isn't the same as a rate of zero.
+pub fn Tally.percent(self) -> F64? {
+  claim (result is none) == (@people == 0)
+
+  if @people == 0 { return none }
+  100.0 * F64(@returned) / F64(@people)
+}
+
+// How a group of another size would do at this rate, to the nearest whole person.
+pub fn Tally.scaled_to(self, people: Int) -> Tally {
+  require @people > 0 and people >= 0
+  claim result.people == people
+  claim 2 * (result.returned * @people - @returned * people).abs() <= @people
+
+  Tally { returned: (2 * @returned * people + @people) / (2 * @people), people }
+}

@@ -1,0 +1,18 @@
+test "a large cohort weighs more than a small one" {
+  // The mean of 90% and 10% would be 50%.
+  pooled = pool([Tally { returned: 9, people: 10 }, Tally { returned: 19, people: 190 }])
+  expect pooled == Tally { returned: 28, people: 200 }
+  expect pooled.percent() == 14.0
+}
+
+test "nobody has no rate, but nobody returning is a rate of zero" {
+  expect pool([]).percent() is none
+  expect Tally { returned: 0, people: 5 }.percent() == 0.0
+}
+
+test "scaling rounds to the nearest person" {
+  third = Tally { returned: 1, people: 3 }
+  expect third.scaled_to(100).returned == 33
+  expect third.scaled_to(200).returned == 67
+  expect third.scaled_to(0).returned == 0
+}
