@@ -1,0 +1,89 @@
+// The counts of who came back. A Triangle has no place for a week that hasn't finished, and every
+// rate on the page is read from one.
+import ./grid { Line, Spot }
+import ./people { Cohort, Returning }
+import ./tally { Tally, pool }
+
+// Whether all seven days of the spot's week are among the first `days`. The week of joining, age 0,
+// has no return rate, so it's never one of these.
+pub fn is_finished(spot: Spot, days: Int) -> Bool {
+  claim result == (spot.cohort >= 0 and spot.age >= 1 and 7 * (spot.cohort + spot.age) + 7 <= days)
+
+  spot.cohort >= 0 and spot.age >= 1 and spot.week() < days / 7
+}
+
+// There's a row for each cohort whose week of joining is over, and each row begins at age 1.
+pub type Triangle { pub readonly days: Size, rows: List<List<Tally>> }
+  claim @rows.size == @days / 7
+  claim every cohort, row in @rows { row.size == @rows.size - 1 - cohort }
+
+// Counts the activity as it stood after `days` whole days.
+pub fn Triangle.new(cohorts: [Cohort], returning: Returning, days: Size) -> Triangle {
+  require days / 7 <= cohorts.size
+  claim result.days == days
+  claim every spot: Spot {
+    if result.at(spot) is some(tally) {
+      tally.people == cohorts[spot.cohort].size
+        and tally.returned == cohorts[spot.cohort].count(one => one.returned(spot.age, returning))
+    }
+  }
+
+  weeks = days / 7
+  rows = List.filled_by(weeks, cohort => count_row(cohorts[cohort], returning, weeks - 1 - cohort))
+  Triangle { days, rows }
+}
+
+fn count_row(cohort: Cohort, returning: Returning, ages: Int) -> List<Tally> {
+  List.filled_by(ages, index => Tally {
+    returned: cohort.count(one => one.returned(index + 1, returning)),
+    people: cohort.size,
+  })
+}
+
+// How many calendar weeks have finished.
+pub fn Triangle.weeks(self) -> Int { @rows.size }
+
+pub fn Triangle.at(self, spot: Spot) -> Tally? {
+  claim (result is not none) == is_finished(spot, @days)
+
+  if not is_finished(spot, @days) { return none }
+  @rows[spot.cohort][spot.age - 1]
+}
+
+// Every finished spot, a row at a time.
+pub fn Triangle.spots(self) -> List<Spot> {
+  var spots = List<Spot>()
+  for cohort, row in @rows {
+    for age in 1..=row.size { spots.push(Spot { cohort, age }) }
+  }
+
+  spots
+}
+
+// The combined rate of some cells. Those that haven't finished add to neither of its counts.
+pub fn Triangle.combined(self, spots: [Spot]) -> Tally {
+  claim result.returned == spots.sum(spot => @at(spot)?.returned else 0)
+  claim result.people == spots.sum(spot => @at(spot)?.people else 0)
+
+  pool(spots.filter_map(spot => @at(spot)))
+}
+
+// The combined rate of every cohort that has finished this age.
+pub fn Triangle.at_age(self, age: Int) -> Tally {
+  @combined(List.filled_by(@weeks(), cohort => Spot { cohort, age }))
+}
+
+// Taking in a week that hasn't finished never moves an average.
+pub proof fn unfinished_weeks_move_nothing(triangle: Triangle, spots: [Spot]) {
+  require spots.size > 0 and not is_finished(spots[spots.size - 1], triangle.days)
+  claim triangle.combined(spots) == triangle.combined(spots[..spots.size - 1])
+}
+
+// If everyone came back in every finished week, then no choice of cells shows anyone as lost.
+pub proof fn nobody_is_lost_to_the_future(triangle: Triangle, spots: [Spot]) {
+  require every spot in spots {
+    if triangle.at(spot) is some(tally) { tally.returned == tally.people }
+  }
+
+  claim triangle.combined(spots).returned == triangle.combined(spots).people
+}
