@@ -28,3 +28,16 @@ pub fn Line.has(self, spot: Spot) -> Bool {
 
   spot.line(@axis).index == @index
 }
+
+pub fn Spot.is_on_any(self, lines: [Line]) -> Bool { lines.any(line => line.has(self)) }
+
+// A position along a cohort is an age. Along an age or a week, it's a cohort.
+pub fn Line.spot_at(self, position: Int) -> Spot {
+  claim @has(result)
+
+  match @axis {
+    :cohort => Spot { cohort: @index, age: position }
+    :age => Spot { cohort: position, age: @index }
+    :week => Spot { cohort: position, age: @index - position }
+  }
+}

@@ -32,3 +32,16 @@ pub fn Tally.scaled_to(self, people: Int) -> Tally {
 
   Tally { returned: (2 * @returned * people + @people) / (2 * @people), people }
 }
+
+// How many standard errors this rate is above the other, by the usual test of two proportions.
+// Chance alone seldom gives more than two or three.
+pub fn Tally.errors_above(self, other: Tally) -> F64 {
+  both = pool([self, other])
+  if @people == 0 or other.people == 0 or both.returned is 0 or both.returned == both.people {
+    return 0.0
+  }
+
+  share = F64(both.returned) / F64(both.people)
+  variance = share * (1.0 - share) * (1.0 / F64(@people) + 1.0 / F64(other.people))
+  (F64(@returned) / F64(@people) - F64(other.returned) / F64(other.people)) / variance.sqrt()
+}

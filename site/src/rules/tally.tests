@@ -16,3 +16,11 @@ test "scaling rounds to the nearest person" {
   expect third.scaled_to(200).returned == 67
   expect third.scaled_to(0).returned == 0
 }
+
+test "a gap between two rates is measured in standard errors" {
+  (high, low) = (Tally { returned: 120, people: 200 }, Tally { returned: 80, people: 200 })
+  expect high.errors_above(low).is_near(4.0, 0.001)
+  expect low.errors_above(high).is_near(-4.0, 0.001)
+  expect high.errors_above(pool([])) == 0.0
+  expect Tally { returned: 0, people: 9 }.errors_above(Tally { returned: 0, people: 5 }) == 0.0
+}

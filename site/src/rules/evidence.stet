@@ -1,0 +1,93 @@
+// Whether a cell, or a line of cells, is lower than the cells round it.
+import ./grid { Axis, Line, Spot }
+import ./tally { Tally, pool }
+import ./triangle { Triangle }
+
+// How many cohorts on each side a cell is compared with.
+const reach = 3
+
+// A finished cell, and how many of its people would usually have come back.
+pub data Reading { spot: Spot, actual: Tally, usual: Tally }
+
+// A cell is low if it's more than a tenth short of the usual.
+pub fn Reading.is_low(self) -> Bool {
+  claim result == (10 * (@usual.returned - @actual.returned) > @usual.returned)
+
+  10 * @actual.returned < 9 * @usual.returned
+}
+
+// Compares a cell with its neighbors across `axis`, apart from those on an `ignored` line. The
+// usual rate is that of the lower side, so a steady slope or a step isn't taken for a dip.
+pub fn read_cell(triangle: Triangle, spot: Spot, axis: Axis, ignored: [Line]) -> Reading? {
+  claim if result is some(reading) {
+    reading.spot == spot
+      and triangle.at(spot) == reading.actual
+      and every line in ignored { not line.has(spot) }
+  }
+
+  if spot.is_on_any(ignored) { return none }
+  actual = try triangle.at(spot)
+  sides = [-1, 1]
+    .map(
+      step => triangle.combined(
+        neighbors(spot, axis, step).filter(near => not near.is_on_any(ignored))
+      )
+    )
+    .filter(side => side.people > 0)
+
+  // Rates fall with age anyway, so an age can't be judged until the one after it is known.
+  if axis == :age and sides.size < 2 { return none }
+  lower = try sides.min_by(side => side.scaled_to(actual.people).returned)
+  Reading { spot, actual, usual: lower.scaled_to(actual.people) }
+}
+
+// For an age, that's the same cohort a week away. Otherwise it's nearby cohorts at the same age.
+fn neighbors(spot: Spot, axis: Axis, step: Int) -> List<Spot> {
+  if axis == :age { return [Spot { ..spot, age: spot.age + step }] }
+  List.filled_by(reach, index => Spot { ..spot, cohort: spot.cohort + step * (index + 1) })
+}
+
+// The cells of one line that could be compared with their neighbors.
+pub data Evidence { line: Line, readings: List<Reading> }
+
+pub fn gather(triangle: Triangle, line: Line, ignored: [Line]) -> Evidence {
+  claim result.line == line
+  claim every reading in result.readings {
+    line.has(reading.spot)
+      and triangle.at(reading.spot) == reading.actual
+      and every other in ignored { not other.has(reading.spot) }
+  }
+
+  claim if line.axis != :cohort { are_different_cohorts(result.readings) }
+
+  var readings = List<Reading>()
+  for position in 0..triangle.weeks() {
+    invariant if line.axis != :cohort {
+      are_different_cohorts(readings) and every seen in readings { seen.spot.cohort < position }
+    }
+
+    if read_cell(triangle, line.spot_at(position), line.axis, ignored) is some(reading) {
+      readings.push(reading)
+    }
+  }
+
+  Evidence { line, readings }
+}
+
+pub spec fn are_different_cohorts(readings: [Reading]) -> Bool {
+  every later in 0..readings.size {
+    every earlier in 0..later { readings[earlier].spot.cohort != readings[later].spot.cohort }
+  }
+}
+
+pub fn Evidence.actual(self) -> Tally { pool(@readings.map(reading => reading.actual)) }
+
+pub fn Evidence.usual(self) -> Tally { pool(@readings.map(reading => reading.usual)) }
+
+pub fn Evidence.low_count(self) -> Int { @readings.count(reading => reading.is_low()) }
+
+// How many fewer returns there were than usual.
+pub fn Evidence.missing(self) -> Int { @usual().returned - @actual().returned }
+
+// How many standard errors the cells are below the usual, if each had different people.
+pub fn Evidence.strength(self) -> F64 { @usual().errors_above(@actual()) }
