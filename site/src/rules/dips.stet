@@ -50,11 +50,17 @@ pub fn diagnose(triangle: Triangle) -> Findings {
 fn is_dip(evidence: Evidence) -> Bool {
   low = evidence.low_count()
   is_widespread = low >= several and 2 * low > evidence.readings.size
-  is_deep = 100 * evidence.missing() >= 15 * evidence.usual().returned
+  is_deep =
+    100 * evidence.missing() >= least_percent_missing(evidence.line) * evidence.usual().returned
 
   // A cohort's cells are the same people again and again, so they're only worth one cell.
   repeats = if evidence.line.axis == :cohort { evidence.readings.size } else { 1 }
   is_widespread and is_deep and evidence.strength() >= line_errors * F64(repeats).sqrt()
+}
+
+// The first cohort has neighbors on one side only, so at the foot of a steady rise it looks low.
+fn least_percent_missing(line: Line) -> Int {
+  if line.axis == :cohort and line.index == 0 { 35 } else { 15 }
 }
 
 // Takes the strongest dip, sets its cells aside, and looks again.

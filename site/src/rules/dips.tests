@@ -1,9 +1,5 @@
-import ./fixtures { triangle_of }
+import ./fixtures { age, cohort, triangle_of, week }
 import ./grid { Spot }
-
-fn cohort(index: Int) -> Line { Line { axis: :cohort, index } }
-fn age(index: Int) -> Line { Line { axis: :age, index } }
-fn week(index: Int) -> Line { Line { axis: :week, index } }
 
 // Twelve weeks of a falling curve, in which the chosen cells keep only `percent` of their returns.
 fn with_drop(is_hit: fn(Spot) -> Bool, percent: Int = 50, size: Int = 300) -> Findings {
@@ -63,4 +59,8 @@ test "a shallow dip, or one among a handful of people, isn't reported" {
 test "a triangle with few weeks, or with nobody, has no findings" {
   triangle = triangle_of(each(0, 1, 2, 6), each(0, 10), _ => 0)
   expect diagnose(triangle) == Findings { dips: [], strays: [] }
+}
+
+test "the foot of a steady rise isn't a dip" {
+  expect blamed(diagnose(triangle_of(10, 1000, spot => 300 + 40 * spot.cohort))) == []
 }
