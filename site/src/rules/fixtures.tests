@@ -1,7 +1,11 @@
 // People and triangles whose counts are chosen by a test.
-import ./grid { Spot }
+import ./grid { Line, Spot }
 import ./people { Activity, Cohort, FirstWeek, Person, Plan }
 import ./triangle { Triangle }
+
+pub fn cohort(index: Int) -> Line { Line { axis: :cohort, index } }
+pub fn age(index: Int) -> Line { Line { axis: :age, index } }
+pub fn week(index: Int) -> Line { Line { axis: :week, index } }
 
 // A cohort of `size` people, of whom `returned[0]` open the app at age 1, and so on.
 pub fn cohort_of(

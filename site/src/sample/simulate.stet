@@ -12,7 +12,7 @@ pub fn simulate(plot: Plot, seed: Int) -> List<Cohort> {
 fn simulate_cohort(plot: Plot, seed: Int, cohort: Int) -> Cohort {
   var rng = random.stream(seed, cohort)
   size = 640 + 14 * cohort + rng.below(120)
-  keenness = 1.0 + plot.drift.sign * 0.6 * (F64(cohort) / F64(total_weeks) - 0.5)
+  keenness = 1.0 + plot.drift.sign * 0.8 * (F64(cohort) / F64(total_weeks) - 0.5)
   var joined = Cohort()
   for _ in 0..size {
     joined.push(simulate_person(edit rng, plot, cohort, keenness))
