@@ -1,0 +1,30 @@
+import test_tabs { css, open_tab }
+import ../by_hand { census_of }
+import ../rules/people { Returning }
+
+with test_tabs
+
+test "each cell shows its cohort's rate, by whichever definition is chosen" {
+  tab = open_tab("/")
+  var census = census_of()
+  for returning in Returning.all {
+    tab.click(returning.label)
+    census.returning = returning
+    expect tab.texts(css("td .rate")) == census.cells()
+  }
+}
+
+test "the week under way has no numbers, and isn't in the row for all cohorts" {
+  (tab, census) = (open_tab("/"), census_of())
+  expect tab.texts(css("td .under-way")) == List.filled(18, "")
+  finished = List.filled_by(17, index => census.percent((_, age) => age == index + 1).to_fixed(0))
+  expect tab.texts(css(".overall td")) == finished + ["–"]
+  expect tab.texts(css("#cohort-4 .size")) == [census.cohorts[4].size.with_commas()]
+}
+
+test "another story or another sample redraws the triangle" {
+  tab = open_tab("/")
+  tab.type("Story", "A slow slide")
+  tab.click("New sample")
+  expect tab.texts(css("td .rate")) == census_of(story: :slide, seed: 2).cells()
+}

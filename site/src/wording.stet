@@ -1,0 +1,35 @@
+// How dates, rates and lines are written, so that every part of the page writes them alike.
+import time
+import zone
+import ./rules/grid { Line }
+import ./rules/tally { Tally }
+
+const first_monday = time.Date { year: 2026, month: 8, day: 31 }
+
+fn format_day(pattern: Str, day: Int) -> Text {
+  date = first_monday.plus_days(day) else panic("a story lasts only a few months")
+  zone.format(pattern, date.start_of_day())
+}
+
+// A week goes by its Monday, as in "Sep 7".
+pub fn week_name(week: Int) -> Text { format_day("%b %-d", 7 * week) }
+
+pub fn line_name(line: Line) -> Text {
+  match line.axis {
+    :cohort => "{week_name(line.index)} cohort"
+    :age => "Week {line.index} after joining"
+    :week => "Week of {week_name(line.index)}"
+  }
+}
+
+pub fn rate_text(tally: Tally) -> Text {
+  percent = tally.percent() else return "–"
+  "{percent.to_fixed(1)}%"
+}
+
+// The triangle has room only for a whole number.
+pub fn short_rate_text(tally: Tally) -> Text { tally.percent()?.to_fixed(0) else "–" }
+
+expect week_name(18) == "Jan 4"
+expect rate_text(Tally { returned: 2, people: 3 }) == "66.7%"
+expect rate_text(Tally { returned: 0, people: 0 }) == "–"
