@@ -11,10 +11,10 @@
   --cool: light-dark(#f7f7e9, #1c2322);
   --warm: light-dark(#1fa79b, #0b7f76);
   --below: light-dark(#f0804f, #b04a1e);
-  --hatching: repeating-linear-gradient(135deg, var(--input) 0 1px, transparent 1px 5px);
+  --hatching: repeating-linear-gradient(135deg, var(--accent) 0 2.83px, transparent 2.83px 5.66px);
 }
 
-body { background: var(--paper) }
+html, body { background: var(--paper) }
 
 /* Each way of slicing the triangle has one color throughout the page. */
 .axis-cohort { --axis: light-dark(#6d3fc9, #bfa3ff) }

@@ -1,8 +1,9 @@
+import ./state/keys
 import ./views/controls { ReturningPicker, StoryPicker }
-import ./views/heatmap { Heatmap }
+import ./views/triangle_panel { TrianglePanel }
 
 view Page() {
-  <main>
+  <main on.keydown={keys.press(event)}>
     <header class="masthead">
       <img src="/icon.svg" alt="" width="36" height="36"/>
       <hgroup>
@@ -12,6 +13,6 @@ view Page() {
       <div class="row"><StoryPicker/></div>
     </header>
     <div class="settings"><ReturningPicker/></div>
-    <section class="panel"><Heatmap/></section>
+    <TrianglePanel/>
   </main>
 }

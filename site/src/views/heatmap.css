@@ -11,16 +11,41 @@ table {
   user-select: none;
 }
 
-th, td { height: auto; padding: 1px; border: 0; background: none; font-size: inherit; text-align: center; white-space: nowrap }
+th, td { height: auto; padding: 1px; border: 0; background: none; font-size: inherit; text-align: center; vertical-align: middle; white-space: nowrap }
 th { color: var(--muted-foreground); font-weight: 500 }
 tr { background: none }
 
 .name { width: 3.5rem; padding-inline: 4px; text-align: start }
 .size { width: 3rem; padding-inline-end: 6px; color: var(--muted-foreground); text-align: end }
+.handle { width: 1.6rem }
 .axis-titles td { color: var(--muted-foreground); text-align: start }
 .overall > * { padding-block: 3px; color: var(--foreground); font-weight: 700 }
 
-.rate, .under-way, .to-come { height: clamp(22px, 2.9vh, 30px); align-content: center; border-radius: 4px }
-.rate { background: color-mix(in oklab, var(--warm) calc(var(--heat) * 100%), var(--cool)) }
-.under-way { background: var(--hatching); box-shadow: inset 0 0 0 1px var(--border) }
-.to-come { background: var(--muted) }
+.cell, .heading {
+  display: grid;
+  place-content: center;
+  width: 100%;
+  height: clamp(22px, 2.9vh, 30px);
+  min-height: 0;
+  padding: 0;
+  border-radius: 4px;
+  font: inherit;
+  outline-offset: -2px;
+  transition: background-color 0.25s, opacity 0.15s;
+}
+
+.name .heading { justify-content: start; padding-inline-start: 4px }
+.name:has(.heading) { position: sticky; left: 0; z-index: 1; padding-inline: 0; background: var(--card) }
+.heading.hinted { background: color-mix(in oklab, var(--axis) 16%, transparent); color: var(--axis) }
+.heading[aria-pressed="true"] { background: var(--axis); color: var(--card) }
+
+.cell { background: color-mix(in oklab, var(--muted) 70%, transparent) }
+.cell.rate { background: color-mix(in oklab, var(--warm) calc(var(--heat) * 100%), var(--cool)) }
+.cell.under-way { background: var(--hatching); box-shadow: inset 0 0 0 1px var(--border) }
+.cell.faded { opacity: 0.28 }
+.cell.hinted { box-shadow: inset 0 0 0 1px var(--foreground) }
+.cell.faded.hinted { opacity: 0.6 }
+
+@media (pointer: coarse) {
+  .cell, .heading { height: 30px }
+}

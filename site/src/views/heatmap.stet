@@ -1,9 +1,13 @@
 // The triangle itself. It keeps its full size when the date is wound back, so nothing jumps about.
-import ../rules/grid { Spot }
+import icons { Icon }
+import ../rules/grid { Line, Spot }
+import ../rules/places { Place, heading_of }
 import ../rules/so_far
 import ../sample/stories { total_weeks }
+import ../state/picking
 import ../state/study
-import ../wording { short_rate_text, week_name }
+import ../wording { line_name, rate_text, short_rate_text, week_name }
+import ./target { Target }
 
 live highest_rate = study.counts.spots().filter_map(spot => study.counts.at(spot)?.percent()).max()
 
@@ -14,17 +18,21 @@ pub view Heatmap() {
         <tr class="axis-titles">
           <td class="name"></td>
           <td class="size"></td>
+          <td class="handle"></td>
           <td colspan={total_weeks - 1}>"Weeks since joining →"</td>
         </tr>
         <tr>
           <th class="name">"Joined"</th>
           <th class="size">"People"</th>
-          for age in 1..total_weeks { <th scope="col">{age}</th> }
+          <td></td>
+          for age in 1..total_weeks {
+            <th scope="col"><Heading line={Line { axis: :age, index: age }}>{age}</Heading></th>
+          }
         </tr>
       </thead>
       <tbody>
         <tr class="overall">
-          <th scope="row" colspan="2" class="name">"All cohorts"</th>
+          <th scope="row" colspan="3" class="name">"All cohorts"</th>
           for age in 1..total_weeks { <td>{short_rate_text(study.counts.at_age(age))}</td> }
         </tr>
         for cohort in 0..total_weeks { <Row cohort={cohort}/> }
@@ -37,23 +45,51 @@ view Row(cohort: Int) {
   live joined = so_far.joined(study.cohorts, cohort, study.days)
 
   <tr id="cohort-{cohort}">
-    <th scope="row" class="name">{week_name(cohort)}</th>
+    <th scope="row" class="name">
+      <Heading line={Line { axis: :cohort, index: cohort }}>{week_name(cohort)}</Heading>
+    </th>
     <td class="size">
       if 7 * cohort < study.days { {@joined.with_commas()} }
+    </td>
+    <td>
+      if cohort > 0 {
+        <Heading line={Line { axis: :week, index: cohort }}>
+          <Icon name={icons.arrow_up_right}/>
+        </Heading>
+      }
     </td>
     for age in 1..total_weeks - cohort { <Cell spot={Spot { cohort, age }}/> }
   </tr>
 }
 
+view Heading(line: Line, children: view()) {
+  <Target
+    place={heading_of(line)}
+    class="heading axis-{line.axis.name}"
+    class.hinted={picking.hinted == line}
+    aria-label={line_name(line)}
+    aria-pressed={picking.selected.lines.has(line)}
+  >
+    children()
+  </Target>
+}
+
 view Cell(spot: Spot) {
+  live tally = study.counts.at(spot)
+  live spoken = if @tally is some(tally) { rate_text(tally) } else { "not finished" }
+
   <td>
-    if study.counts.at(spot) is some(tally) {
-      heat = (tally.percent() else 0.0) / max(@highest_rate else 0.0, 1.0)
-      <div class="rate" style.--heat={heat}>{short_rate_text(tally)}</div>
-    } else if so_far.is_under_way(spot, study.days) {
-      <div class="under-way" role="img" aria-label="Not finished"></div>
-    } else {
-      <div class="to-come"></div>
-    }
+    <Target
+      place={Place { row: spot.cohort, column: spot.age }}
+      class="cell"
+      class.rate={@tally is not none}
+      class.under-way={so_far.is_under_way(spot, study.days)}
+      class.hinted={picking.hinted?.has(spot) else false}
+      class.faded={not picking.selected.covers(spot)}
+      style.--heat={(@tally?.percent() else 0.0) / max(@highest_rate else 0.0, 1.0)}
+      aria-label="{week_name(spot.cohort)} cohort, week {spot.age}: {@spoken}"
+    >
+      if @tally is some(tally) { {short_rate_text(tally)} }
+    </Target>
   </td>
 }

@@ -1,0 +1,36 @@
+import icons { Icon }
+import ../rules/grid { Axis }
+import ../state/picking
+import ./heatmap { Heatmap }
+
+pub view TrianglePanel() {
+  <section class="panel" aria-label="Triangle">
+    <header>
+      <h2>"Percent who returned"</h2>
+      <div class="segmented" role="group" aria-label="What a click on a cell selects">
+        <Tool axis={:cohort}><Icon name={icons.move_horizontal}/>"Cohorts"</Tool>
+        <Tool axis={:age}><Icon name={icons.move_vertical}/>"Ages"</Tool>
+        <Tool axis={:week}><Icon name={icons.move_diagonal}/>"Calendar weeks"</Tool>
+      </div>
+      <label>
+        <input
+          type="checkbox"
+          checked={picking.keeps_selection}
+          on.change={picking.keep_selection(checked)}
+        />
+        "Add to selection"
+      </label>
+    </header>
+    <Heatmap/>
+  </section>
+}
+
+view Tool(axis: Axis, children: view()) {
+  <button
+    class="small tool axis-{axis.name}"
+    aria-pressed={picking.tool == axis}
+    on.click={picking.choose_tool(axis)}
+  >
+    children()
+  </button>
+}
