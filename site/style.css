@@ -5,6 +5,7 @@
 :root {
   --font-size: 14px;
   --font-heading: "Iowan Old Style", Charter, "Bitstream Charter", Georgia, serif;
+  --line: light-dark(#0f8a80, #3cc7b8);
   --paper: light-dark(#f6f4ee, #121110);
 
   /* A cell's color is mixed from these. */

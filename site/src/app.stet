@@ -1,5 +1,8 @@
+import ./state/figures
 import ./state/keys
+import ./views/breakdown { Breakdown }
 import ./views/controls { ReturningPicker, StoryPicker }
+import ./views/selection_panel { SelectionPanel }
 import ./views/triangle_panel { TrianglePanel }
 
 view Page() {
@@ -13,6 +16,13 @@ view Page() {
       <div class="row"><StoryPicker/></div>
     </header>
     <div class="settings"><ReturningPicker/></div>
-    <TrianglePanel/>
+    <div class="workbench">
+      <TrianglePanel/>
+      <div class="beside">
+        <SelectionPanel/>
+        <Breakdown id="plan" title="Plan" groups={figures.by_plan}/>
+        <Breakdown id="first-week" title="First week" groups={figures.by_first_week}/>
+      </div>
+    </div>
   </main>
 }

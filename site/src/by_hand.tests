@@ -53,3 +53,11 @@ pub fn Census.cells(self) -> List<Text> {
 
   cells
 }
+
+pub fn Census.rate(self, is_chosen: fn(Int, Int) -> Bool) -> Text {
+  "{@percent(is_chosen).to_fixed(1)}%"
+}
+
+pub fn Census.only(self, is_kept: fn(Person) -> Bool) -> Census {
+  Census { ..self, cohorts: @cohorts.map(members => members.filter(is_kept)) }
+}

@@ -1,7 +1,7 @@
 // How dates, rates and lines are written, so that every part of the page writes them alike.
 import time
 import zone
-import ./rules/grid { Line }
+import ./rules/grid { Axis, Line }
 import ./rules/tally { Tally }
 
 const first_monday = time.Date { year: 2026, month: 8, day: 31 }
@@ -22,10 +22,18 @@ pub fn line_name(line: Line) -> Text {
   }
 }
 
-pub fn rate_text(tally: Tally) -> Text {
-  percent = tally.percent() else return "–"
-  "{percent.to_fixed(1)}%"
+pub fn run_name(axis: Axis, first: Int, last: Int) -> Text {
+  if first == last { return line_name(Line { axis, index: first }) }
+  match axis {
+    :cohort => "{week_name(first)} to {week_name(last)} cohorts"
+    :age => "Weeks {first} to {last} after joining"
+    :week => "Weeks of {week_name(first)} to {week_name(last)}"
+  }
 }
+
+pub fn percent_text(percent: F64?) -> Text { percent.map(it => "{it.to_fixed(1)}%") else "–" }
+
+pub fn rate_text(tally: Tally) -> Text { percent_text(tally.percent()) }
 
 // The triangle has room only for a whole number.
 pub fn short_rate_text(tally: Tally) -> Text { tally.percent()?.to_fixed(0) else "–" }

@@ -11,6 +11,9 @@ pub fn Selection.covers(self, spot: Spot) -> Bool {
 
 pub fn Selection.uses(self, axis: Axis) -> Bool { @lines.any(line => line.axis == axis) }
 
+// Whole columns hold every cohort, so there are no others to compare them with.
+pub fn Selection.singles_out_cohorts(self) -> Bool { @uses(:cohort) or @uses(:week) }
+
 pub fn Selection.is_empty(self) -> Bool { @lines.is_empty() }
 
 // The selection after a click or a drag over `picked`. Picking the same lines again lets them go.

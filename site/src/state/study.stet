@@ -1,4 +1,5 @@
 // Which activity is being studied, how it's counted, and what that shows.
+import ../rules/audience { Audience, Group }
 import ../rules/people { Returning }
 import ../rules/triangle { Triangle }
 import ../sample/simulate { simulate }
@@ -7,10 +8,12 @@ import ../sample/stories { Story, total_days }
 pub var story = Story.busy
 pub var seed = 1
 pub var returning = Returning.opened
+pub var audience = Audience {}
 pub var days: Size = total_days
 
 pub live plot = @story.plot(@seed)
-pub live cohorts = simulate(@plot, @seed)
+pub live everyone = simulate(@plot, @seed)
+pub live cohorts = @audience.among(@everyone)
 pub live counts = Triangle(@cohorts, @returning, @days)
 
 pub fn choose_story(chosen: Story) { @story = chosen }
@@ -18,3 +21,5 @@ pub fn choose_story(chosen: Story) { @story = chosen }
 pub fn draw_new_sample() { @seed += 1 }
 
 pub fn choose_returning(chosen: Returning) { @returning = chosen }
+
+pub fn toggle_group(group: Group) { @audience = @audience.toggled(group) }
