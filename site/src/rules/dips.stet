@@ -11,6 +11,10 @@ pub const several = 3
 const line_errors = 3.0
 const cell_errors = 3.5
 
+// What percent of the usual returns have to be missing.
+const line_depth = 15
+const cell_depth = 25
+
 pub data Findings {
   dips: List<Evidence>,
   // Cells that are far too low but belong to no dip, grouped by calendar week.
@@ -50,8 +54,8 @@ pub fn diagnose(triangle: Triangle) -> Findings {
 fn is_dip(evidence: Evidence) -> Bool {
   low = evidence.low_count()
   is_widespread = low >= several and 2 * low > evidence.readings.size
-  is_deep =
-    100 * evidence.missing() >= least_percent_missing(evidence.line) * evidence.usual().returned
+  depth = line_depth + edge_allowance(evidence.line)
+  is_deep = 100 * evidence.missing() >= depth * evidence.usual().returned
 
   // A cohort's cells are the same people again and again, so they're only worth one cell.
   repeats = if evidence.line.axis == :cohort { evidence.readings.size } else { 1 }
@@ -59,8 +63,9 @@ fn is_dip(evidence: Evidence) -> Bool {
 }
 
 // The first cohort has neighbors on one side only, so at the foot of a steady rise it looks low.
-fn least_percent_missing(line: Line) -> Int {
-  if line.axis == :cohort and line.index == 0 { 35 } else { 15 }
+// It has to be this many percent further below them.
+fn edge_allowance(line: Line) -> Int {
+  if line.axis == :cohort and line.index == 0 { 20 } else { 0 }
 }
 
 // Takes the strongest dip, sets its cells aside, and looks again.
@@ -93,6 +98,7 @@ fn find_strays(triangle: Triangle, blamed: [Line]) -> List<Evidence> {
 }
 
 fn is_stray(reading: Reading) -> Bool {
-  is_deep = 4 * reading.actual.returned <= 3 * reading.usual.returned
+  depth = cell_depth + edge_allowance(reading.spot.line(:cohort))
+  is_deep = 100 * reading.actual.returned <= (100 - depth) * reading.usual.returned
   is_deep and reading.usual.errors_above(reading.actual) >= cell_errors
 }

@@ -64,3 +64,7 @@ test "a triangle with few weeks, or with nobody, has no findings" {
 test "the foot of a steady rise isn't a dip" {
   expect blamed(diagnose(triangle_of(10, 1000, spot => 300 + 40 * spot.cohort))) == []
 }
+
+test "the first cohort's cells aren't strays, even on a steep rise" {
+  expect diagnose(triangle_of(10, 1000, spot => 200 + 50 * spot.cohort)).strays == []
+}

@@ -27,5 +27,7 @@ test "the analysis finds what each story planted, and no more" {
   triangle = Triangle(simulate(plot, seed), :opened, total_days)
   findings = diagnose(triangle)
   expect Set.of(findings.dips.map(dip => dip.line)) == Set.of(plot.mishaps.filter_map(line_of))
+  planted_strays = if story == :false_alarm { 2 } else { 0 }
+  expect findings.strays.sum(stray => stray.readings.size) == planted_strays
   expect Trend(triangle, 4, findings).answer() == answer_to(plot.drift)
 }
