@@ -1,5 +1,6 @@
 import ./state/figures
 import ./state/keys
+import ./views/answers { Answers }
 import ./views/breakdown { Breakdown }
 import ./views/controls { ReturningPicker, StoryPicker }
 import ./views/selection_panel { SelectionPanel }
@@ -16,6 +17,7 @@ view Page() {
       <div class="row"><StoryPicker/></div>
     </header>
     <div class="settings"><ReturningPicker/></div>
+    <Answers/>
     <div class="workbench">
       <TrianglePanel/>
       <div class="beside">

@@ -36,15 +36,17 @@ tr { background: none }
 
 .name .heading { justify-content: start; padding-inline-start: 4px }
 .name:has(.heading) { position: sticky; left: 0; z-index: 1; padding-inline: 0; background: var(--card) }
+.heading { color: var(--muted-foreground) }
+.heading.blamed { box-shadow: inset 0 0 0 1.5px var(--axis); color: var(--axis); font-weight: 650 }
 .heading.hinted { background: color-mix(in oklab, var(--axis) 16%, transparent); color: var(--axis) }
 .heading[aria-pressed="true"] { background: var(--axis); color: var(--card) }
 
 .cell { background: color-mix(in oklab, var(--muted) 70%, transparent) }
 .cell.rate { background: color-mix(in oklab, var(--warm) calc(var(--heat) * 100%), var(--cool)) }
 .cell.under-way { background: var(--hatching); box-shadow: inset 0 0 0 1px var(--border) }
-.cell.faded { opacity: 0.28 }
+.cell.faded { opacity: 0.36 }
 .cell.hinted { box-shadow: inset 0 0 0 1px var(--foreground) }
-.cell.faded.hinted { opacity: 0.6 }
+.cell.faded.hinted { opacity: 0.7 }
 
 @media (pointer: coarse) {
   .cell, .heading { height: 30px }

@@ -66,6 +66,7 @@ view Heading(line: Line, children: view()) {
   <Target
     place={heading_of(line)}
     class="heading axis-{line.axis.name}"
+    class.blamed={study.findings.dips.any(dip => dip.line == line)}
     class.hinted={picking.hinted == line}
     aria-label={line_name(line)}
     aria-pressed={picking.selected.lines.has(line)}

@@ -1,0 +1,119 @@
+// The page's conclusions: whether newer users stay longer, and what each dip follows.
+import ../rules/evidence { Evidence }
+import ../rules/grid { Axis, Line }
+import ../rules/trend { Answer }
+import ../state/picking
+import ../state/study
+import ../wording { line_name, rate_text }
+
+table headline(answer: Answer) -> Str {
+  :longer          => "Yes, they stay longer"
+  :shorter         => "No, they leave sooner"
+  :no_clear_change => "No clear change"
+  :too_early       => "Too early to say"
+}
+
+table verdict(axis: Axis) -> Str {
+  :cohort => "Dip follows a cohort"
+  :age    => "Dip follows an age"
+  :week   => "Dip follows a calendar week"
+}
+
+pub view Answers() {
+  <section class="answers" aria-label="Findings">
+    <TrendAnswer/>
+    <div class="findings">
+      for dip in study.findings.dips key line_name(dip.line) {
+        <Finding
+          class="axis-{dip.line.axis.name}"
+          evidence={dip}
+          label={verdict(dip.line.axis)}
+          lines={[dip.line]}
+        >
+          {explain_dip(dip)}
+        </Finding>
+      }
+      for stray in study.findings.strays key stray.line.index {
+        <Finding
+          class="stray"
+          evidence={stray}
+          label="Dip not attributed"
+          lines={lines_through(stray)}
+        >
+          {explain_stray(stray)}
+        </Finding>
+      }
+      if study.findings.dips.is_empty() and study.findings.strays.is_empty() {
+        <div class="panel finding">
+          <span class="verdict">"Dips"</span>
+          <strong>"None found"</strong>
+          <span class="caption">
+            "No cohort, age or finished week is clearly below its neighbors."
+          </span>
+        </div>
+      }
+    </div>
+  </section>
+}
+
+view TrendAnswer() {
+  live answer = study.comparison.answer()
+
+  <div id="answer" class="panel finding" role="status">
+    <span class="verdict">"Do newer users stay longer?"</span>
+    <strong>{headline(@answer)}</strong>
+    <span class="caption">
+      if @answer == :too_early {
+        "Too few cohorts can be compared at week {study.comparison.age} yet."
+      } else {
+        "In their week {study.comparison.age}, {rate_text(study.comparison.newer.tally)} of newer users "
+        "{study.returning.phrase}, against {rate_text(study.comparison.older.tally)} of older ones."
+      }
+    </span>
+  </div>
+}
+
+fn explain_dip(dip: Evidence) -> Text {
+  share = "{dip.low_count()} of {dip.readings.size}"
+  rates = "{rate_text(dip.actual())} returned, against {rate_text(dip.usual())}"
+  match dip.line.axis {
+    :cohort => "Low in {share} weeks compared: {rates} in nearby cohorts."
+    :age => "Low in {share} cohorts compared: {rates} at nearby ages."
+    :week => "{share} cohorts compared fell together: {rates} in nearby weeks."
+  }
+}
+
+fn explain_stray(stray: Evidence) -> Text {
+  cohorts = stray.readings.size.with_noun("cohort", "cohorts")
+  "Only {cohorts} fell sharply, to {rate_text(stray.actual())} against {rate_text(stray.usual())}. "
+    + "That's too few to blame the week."
+}
+
+// The lines that select just these cells.
+fn lines_through(stray: Evidence) -> List<Line> {
+  stray.readings.map(reading => reading.spot.line(:cohort)) + [stray.line]
+}
+
+view Finding(evidence: Evidence, label: Str, lines: List<Line>, children: view(), ...button) {
+  <button
+    class="plain panel finding"
+    aria-pressed={picking.selected.lines == lines}
+    on.click={picking.pick(lines, false)}
+    ...
+  >
+    <span class="verdict">{label}</span>
+    <strong>{line_name(evidence.line)}</strong>
+    <Shortfalls evidence={evidence}/>
+    <span class="caption">children()</span>
+  </button>
+}
+
+// A column for each cell. Its full height is the usual count, and the solid part is who returned.
+view Shortfalls(evidence: Evidence) {
+  <span class="shortfalls" aria-hidden="true">
+    for index, reading in evidence.readings key index {
+      percent = min(100, 100 * reading.actual.returned / max(1, reading.usual.returned))
+      <span style.--filled="{percent}%"></span>
+    }
+  </span>
+}

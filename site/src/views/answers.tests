@@ -1,0 +1,63 @@
+import test_tabs { BrowserTab, css, open_tab }
+import ../by_hand { census_of }
+
+with test_tabs
+
+fn findings(tab: BrowserTab) -> List<Text> {
+  tab.texts(css(".findings .verdict, .findings strong"))
+}
+
+test "the page says what each dip follows, and a click on one selects it" {
+  tab = open_tab("/")
+  expect findings(tab) == [
+    "Dip follows a cohort", "Sep 28 cohort",
+    "Dip follows an age", "Week 6 after joining",
+    "Dip follows a calendar week", "Week of Nov 23",
+  ]
+  expect tab.count(css(".heading.blamed")) == 3
+  tab.click(css(".finding.axis-week"))
+  expect tab.texts(css(".filter")) == ["Week of Nov 23"]
+}
+
+test "the findings follow the definition of returning, and the group" {
+  tab = open_tab("/")
+  tab.click("Shared")
+  expect findings(tab).last() == "Week of Dec 14"
+  tab.click("Opened the app")
+  tab.click(css(".group", text: "Plus"))
+  expect findings(tab).has("Week of Nov 23") and not findings(tab).has("Week 6 after joining")
+}
+
+test "a dip's own rate leaves out the cells where other dips cross it" {
+  tab = open_tab("/")
+  rate = census_of().rate((cohort, age) => cohort + age == 12 and cohort != 4 and age != 6)
+  expect tab.has_text(
+    css(".finding.axis-week"),
+    "10 of 10 cohorts compared fell together: {rate} returned",
+  )
+}
+
+test "two cohorts that fall together aren't called a calendar week" {
+  tab = open_tab("/")
+  tab.type("Story", "A false alarm")
+  expect findings(tab) == ["Dip not attributed", "Week of Nov 16"]
+  rate =
+    census_of(story: :false_alarm).rate((cohort, age) => cohort + age == 11 and cohort is 7 | 8)
+  expect tab.has_text(css(".finding.stray"), "Only 2 cohorts fell sharply, to {rate}")
+  tab.click(css(".finding.stray"))
+  expect tab.texts(css("#selection .total")) == [rate] and tab.count(css(".heading.blamed")) == 0
+}
+
+test "the answer compares the two halves at week 4, without the bad cohort or the bad week" {
+  (tab, census) = (open_tab("/"), census_of())
+  older = census.rate((cohort, age) => age == 4 and cohort <= 6 and cohort != 4)
+  newer = census.rate((cohort, age) => age == 4 and cohort > 6 and cohort != 8)
+  expect tab.texts(css("#answer strong, #answer .caption")) == [
+    "Yes, they stay longer",
+    "In their week 4, {newer} of newer users opened the app, against {older} of older ones.",
+  ]
+  tab.type("Story", "A slow slide")
+  expect tab.is_visible("No, they leave sooner")
+  tab.type("Story", "Calm waters")
+  expect tab.is_visible("No clear change") and tab.is_visible("None found")
+}
