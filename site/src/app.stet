@@ -4,6 +4,7 @@ import ./views/answers { Answers }
 import ./views/breakdown { Breakdown }
 import ./views/controls { ReturningPicker, StoryPicker }
 import ./views/selection_panel { SelectionPanel }
+import ./views/timeline { Timeline }
 import ./views/triangle_panel { TrianglePanel }
 
 view Page() {
@@ -16,7 +17,7 @@ view Page() {
       </hgroup>
       <div class="row"><StoryPicker/></div>
     </header>
-    <div class="settings"><ReturningPicker/></div>
+    <div class="settings"><ReturningPicker/><Timeline/></div>
     <Answers/>
     <div class="workbench">
       <TrianglePanel/>

@@ -11,6 +11,8 @@ fn format_day(pattern: Str, day: Int) -> Text {
   zone.format(pattern, date.start_of_day())
 }
 
+pub fn day_name(day: Int) -> Text { format_day("%a, %b %-d", day) }
+
 // A week goes by its Monday, as in "Sep 7".
 pub fn week_name(week: Int) -> Text { format_day("%b %-d", 7 * week) }
 

@@ -7,11 +7,17 @@ import ../rules/triangle { Triangle }
 import ../sample/simulate { simulate }
 import ../sample/stories { Story, total_days }
 
+// A replay begins on the day when the first cell is finished.
+const replay_start = 14
+
 pub var story = Story.busy
 pub var seed = 1
 pub var returning = Returning.opened
 pub var audience = Audience {}
+
+// How many whole days of activity are known.
 pub var days: Size = total_days
+pub var is_playing = false
 
 // The age at which older and newer cohorts are compared.
 pub var trend_age = 4
@@ -30,3 +36,24 @@ pub fn draw_new_sample() { @seed += 1 }
 pub fn choose_returning(chosen: Returning) { @returning = chosen }
 
 pub fn toggle_group(group: Group) { @audience = @audience.toggled(group) }
+
+pub fn wind_to(chosen: Size) {
+  @is_playing = false
+  @days = chosen
+}
+
+pub fn play_or_pause() {
+  if @days == total_days { @days = replay_start }
+  @is_playing = not @is_playing
+}
+
+task play {
+  run while @is_playing
+
+  while @days < total_days {
+    await sleep(110ms)
+    @days += 1
+  }
+
+  @is_playing = false
+}

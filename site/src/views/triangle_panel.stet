@@ -2,6 +2,7 @@ import icons { Icon }
 import ../rules/grid { Axis }
 import ../state/picking
 import ./heatmap { Heatmap }
+import ./readout { Readout }
 
 pub view TrianglePanel() {
   <section class="panel" aria-label="Triangle">
@@ -22,6 +23,7 @@ pub view TrianglePanel() {
       </label>
     </header>
     <Heatmap/>
+    <div class="corner"><Readout/></div>
   </section>
 }
 

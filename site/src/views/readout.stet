@@ -1,0 +1,41 @@
+// The counts behind the cell or the heading that's pointed at.
+import ../rules/grid { Line, Spot }
+import ../rules/so_far
+import ../state/picking
+import ../state/study
+import ../wording { day_name, line_name, rate_text, week_name }
+
+pub view Readout() {
+  <div id="readout">
+    if picking.pointed?.spot() is some(spot) {
+      <strong>"{week_name(spot.cohort)} cohort, week {spot.age}"</strong>
+      <p>{describe_cell(spot)}</p>
+      <p class="caption">"{day_name(7 * spot.week())} to {day_name(7 * spot.week() + 6)}"</p>
+    } else if picking.hinted is some(line) {
+      <strong>{line_name(line)}</strong>
+      <p>{describe_line(line)}</p>
+    } else {
+      <strong>"Click or drag to select"</strong>
+      <p class="caption">
+        "A row joined together, a column is one age, and a diagonal ↗ is one calendar week."
+      </p>
+    }
+  </div>
+}
+
+fn describe_cell(spot: Spot) -> Text {
+  if study.counts.at(spot) is some(tally) {
+    return "{tally.returned.with_commas()} of {tally.people.with_commas()} returned: {rate_text(tally)}"
+  }
+
+  if not so_far.is_under_way(spot, study.days) { return "This week hasn't begun." }
+  returned = so_far.returned(study.cohorts, spot, study.returning, study.days)
+  "{returned} so far, after {study.days % 7} of 7 days. It's left out of every rate."
+}
+
+fn describe_line(line: Line) -> Text {
+  spots = study.counts.spots().filter(spot => line.has(spot))
+  tally = study.counts.combined(spots)
+  if tally.people == 0 { return "There's nothing finished to count here." }
+  "{rate_text(tally)} returned, over {spots.size.with_noun("finished cell", "finished cells")}"
+}
