@@ -9,8 +9,8 @@
   --paper: light-dark(#f6f4ee, #121110);
 
   /* A cell's color is mixed from these. */
-  --cool: light-dark(#f7f7e9, #1c2322);
-  --warm: light-dark(#1fa79b, #0b7f76);
+  --palest: light-dark(#f7f7e9, #1c2322);
+  --deepest: light-dark(#1fa79b, #0b7f76);
   --below: light-dark(#f0804f, #b04a1e);
   --hatching: repeating-linear-gradient(135deg, var(--accent) 0 2.83px, transparent 2.83px 5.66px);
 }

@@ -42,7 +42,8 @@ tr { background: none }
 .heading[aria-pressed="true"] { background: var(--axis); color: var(--card) }
 
 .cell { background: color-mix(in oklab, var(--muted) 70%, transparent) }
-.cell.rate { background: color-mix(in oklab, var(--warm) calc(var(--heat) * 100%), var(--cool)) }
+.cell.rate { background: color-mix(in oklab, var(--deepest) calc(var(--heat) * 100%), var(--palest)) }
+.cell.below { --deepest: var(--below) }
 .cell.under-way { background: var(--hatching); box-shadow: inset 0 0 0 1px var(--border) }
 .cell.faded { opacity: 0.36 }
 .cell.hinted { box-shadow: inset 0 0 0 1px var(--foreground) }

@@ -7,9 +7,8 @@ import ../sample/stories { total_weeks }
 import ../state/picking
 import ../state/study
 import ../wording { line_name, rate_text, short_rate_text, week_name }
+import ./shading { heat_at }
 import ./target { Target }
-
-live highest_rate = study.counts.spots().filter_map(spot => study.counts.at(spot)?.percent()).max()
 
 pub view Heatmap() {
   <div class="scroller">
@@ -77,6 +76,7 @@ view Heading(line: Line, children: view()) {
 
 view Cell(spot: Spot) {
   live tally = study.counts.at(spot)
+  live heat = heat_at(spot) else 0.0
   live spoken = if @tally is some(tally) { rate_text(tally) } else { "not finished" }
 
   <td>
@@ -87,7 +87,8 @@ view Cell(spot: Spot) {
       class.under-way={so_far.is_under_way(spot, study.days)}
       class.hinted={picking.hinted?.has(spot) else false}
       class.faded={not picking.selected.covers(spot)}
-      style.--heat={(@tally?.percent() else 0.0) / max(@highest_rate else 0.0, 1.0)}
+      class.below={@heat < 0.0}
+      style.--heat={@heat.abs().round_to(2)}
       aria-label="{week_name(spot.cohort)} cohort, week {spot.age}: {@spoken}"
     >
       if @tally is some(tally) { {short_rate_text(tally)} }

@@ -28,3 +28,16 @@ test "another story or another sample redraws the triangle" {
   tab.click("New sample")
   expect tab.texts(css("td .rate")) == census_of(story: :slide, seed: 2).cells()
 }
+
+test "cells can be colored by how far they are from their column's average" {
+  (tab, census) = (open_tab("/"), census_of())
+  expect tab.count(css(".cell.below")) == 0
+  tab.click("Color against the column's average")
+  average = census.percent((_, age) => age == 3)
+  for row in 0..15 {
+    gap = census.percent((cohort, age) => cohort == row and age == 3) / average - 1.0
+    expect tab.count(css("#place_{row}_3.below")) == Int(gap < 0.0)
+    expect tab.attribute(css("#place_{row}_3"), "style")
+      == "--heat: {min(1.0, gap.abs() / 0.4).round_to(2)};"
+  }
+}

@@ -3,6 +3,7 @@ import ../rules/grid { Axis }
 import ../state/picking
 import ./heatmap { Heatmap }
 import ./readout { Readout }
+import ./shading { ColorKey }
 
 pub view TrianglePanel() {
   <section class="panel" aria-label="Triangle">
@@ -23,7 +24,7 @@ pub view TrianglePanel() {
       </label>
     </header>
     <Heatmap/>
-    <div class="corner"><Readout/></div>
+    <div class="corner"><Readout/><ColorKey/></div>
   </section>
 }
 
