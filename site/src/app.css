@@ -8,6 +8,7 @@ hgroup p { margin: 0 }
 
 .workbench { display: grid; grid-template-columns: minmax(0, 1fr) clamp(22rem, 29%, 26rem); gap: 12px }
 .beside { display: grid; gap: 12px }
+.beneath { display: grid; grid-template-columns: repeat(auto-fit, minmax(min(26rem, 100%), 1fr)); gap: 12px }
 
 @media (max-width: 1100px) {
   .workbench { grid-template-columns: minmax(0, 1fr) }

@@ -1,10 +1,13 @@
+import widgets/tooltips { Tooltips }
 import ./state/figures
 import ./state/keys
 import ./views/answers { Answers }
 import ./views/breakdown { Breakdown }
 import ./views/controls { ReturningPicker, StoryPicker }
+import ./views/curve_chart { CurveChart }
 import ./views/selection_panel { SelectionPanel }
 import ./views/timeline { Timeline }
+import ./views/trend_chart { TrendChart }
 import ./views/triangle_panel { TrianglePanel }
 
 view Page() {
@@ -27,5 +30,7 @@ view Page() {
         <Breakdown id="first-week" title="First week" groups={figures.by_first_week}/>
       </div>
     </div>
+    <div class="beneath"><TrendChart/><CurveChart/></div>
+    <Tooltips delay={50ms}/>
   </main>
 }

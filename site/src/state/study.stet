@@ -37,6 +37,8 @@ pub fn choose_returning(chosen: Returning) { @returning = chosen }
 
 pub fn toggle_group(group: Group) { @audience = @audience.toggled(group) }
 
+pub fn compare_at(age: Int) { @trend_age = age }
+
 pub fn wind_to(chosen: Size) {
   @is_playing = false
   @days = chosen

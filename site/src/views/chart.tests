@@ -1,0 +1,46 @@
+import test_tabs { BrowserTab, css, open_tab }
+import ../by_hand { census_of }
+
+with test_tabs
+
+fn number_in(text: Str?) -> F64 {
+  text?.strip_suffix("%")?.to_float() else panic("that isn't a percentage")
+}
+
+// Reads a shape's height off its chart's own axis.
+fn height_of(tab: BrowserTab, chart: Str, shape: Str, attribute: Str) -> F64 {
+  top = number_in(tab.texts(css("{chart} .level")).last())
+  top * (1.0 - number_in(tab.attribute(css("{chart} {shape}"), attribute)) / 100.0)
+}
+
+test "the curve has a dot over each age that the selection has finished" {
+  (tab, census) = (open_tab("/"), census_of())
+  tab.click("Nov 23 cohort")
+  expect tab.count(css("#curve circle")) == 5 and tab.count(css("#curve .overall line")) == 16
+  for week in 1..=5 {
+    expected = census.percent((cohort, age) => cohort == 12 and age == week)
+    dot = "[data-tip='Week {week}: {expected.to_fixed(1)}%']"
+    expect height_of(tab, "#curve", dot, "cy").is_near(expected, 0.01)
+    expect tab.attribute(css(dot), "cx") == tab.attribute(css("#curve text", text: "{week}"), "x")
+  }
+
+  start = height_of(tab, "#curve", ".overall line:first-of-type", "y1")
+  expect start.is_near(census.percent((_, age) => age == 1), 0.01)
+}
+
+test "the trend chart, and the answer, follow the age to compare at" {
+  (tab, census) = (open_tab("/"), census_of())
+  expect tab.count(css("#trend circle")) == 14 and tab.count(css("#trend .left-out circle")) == 2
+  tab.type("Age to compare at", "In their week 8")
+  expect tab.count(css("#trend circle")) == 10
+
+  older = census.percent((cohort, age) => age == 8 and cohort < 4)
+  newer = census.percent((cohort, age) => age == 8 and cohort > 4)
+  giveaway = census.percent((cohort, age) => age == 8 and cohort == 4)
+  expect height_of(tab, "#trend", ".older line", "y1").is_near(older, 0.01)
+  expect height_of(tab, "#trend", ".newer line", "y1").is_near(newer, 0.01)
+  expect height_of(tab, "#trend", ".left-out circle", "cy").is_near(giveaway, 0.01)
+  expect tab.is_visible("Older {older.to_fixed(1)}%")
+    and tab.is_visible("Newer {newer.to_fixed(1)}%")
+  expect tab.has_text(css("#answer"), "In their week 8, {newer.to_fixed(1)}% of newer users")
+}

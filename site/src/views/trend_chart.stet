@@ -1,0 +1,75 @@
+// Every cohort at one age, which is the evidence for whether newer users stay longer.
+import ../rules/grid { Spot }
+import ../rules/trend { Half }
+import ../sample/stories { total_weeks }
+import ../state/picking
+import ../state/study
+import ../wording { rate_text, week_name }
+import ./chart { Chart, Dot, Legend, Level, Mark, Scale }
+
+const ages = [1, 2, 4, 8, 12]
+
+live spots = study.counts.spots().filter(spot => spot.age == study.trend_age)
+
+live left_out = @spots.filter(
+  spot => not study.comparison.older.spots.has(spot) and not study.comparison.newer.spots.has(spot)
+)
+
+live scale = Scale.fitting(total_weeks, @spots.filter_map(spot => study.counts.at(spot)))
+
+pub view TrendChart() {
+  <section id="trend" class="panel">
+    <header>
+      <h2>"Older and newer cohorts"</h2>
+      <select
+        aria-label="Age to compare at"
+        value={study.trend_age}
+        on.change={study.compare_at(value)}
+      >
+        for age in ages { <option value="{age}">"In their week {age}"</option> }
+      </select>
+    </header>
+    <Chart
+      scale={@scale}
+      label="Each cohort's return rate in its week {study.trend_age}"
+      ticks={List.filled_by(total_weeks, cohort => if cohort % 4 == 0 {
+        week_name(cohort)
+      } else {
+        ""
+      })}
+      unfinished_from={@spots.size}
+    >
+      <g class="older"><Cohorts half={study.comparison.older}/></g>
+      <g class="newer"><Cohorts half={study.comparison.newer}/></g>
+      <g class="left-out"><Dots shown={@left_out}/></g>
+    </Chart>
+    <Legend>
+      <span class="older">"Older {rate_text(study.comparison.older.tally)}"</span>
+      <span class="newer">"Newer {rate_text(study.comparison.newer.tally)}"</span>
+      if not @left_out.is_empty() { <span class="left-out">"In a dip, so left out"</span> }
+    </Legend>
+    <p class="caption">
+      "Each dot is a cohort, by the week when it joined. Each line adds up its cohorts' people."
+    </p>
+  </section>
+}
+
+view Cohorts(half: Half) {
+  if half.spots.first() is some(first) and half.spots.last() is some(last) {
+    <Level scale={@scale} first={first.cohort} last={last.cohort} tally={half.tally}/>
+  }
+  <Dots shown={half.spots}/>
+}
+
+view Dots(shown: List<Spot>) {
+  for spot in shown key spot.cohort {
+    tally = study.counts.at(spot) else continue
+    <g class.faded={not picking.selected.covers(spot)}>
+      <Dot
+        scale={@scale}
+        mark={Mark { slot: spot.cohort, tally }}
+        name="{week_name(spot.cohort)} cohort"
+      />
+    </g>
+  }
+}
