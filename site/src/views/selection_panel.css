@@ -1,4 +1,4 @@
-section { display: grid; align-content: start; gap: 3px; min-height: 9.2rem }
+section { display: grid; align-content: start; gap: 3px; min-height: 11.6rem }
 p { margin: 0 }
 .total { font: 700 2rem/1.2 var(--font-heading) }
 

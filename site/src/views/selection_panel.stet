@@ -6,6 +6,7 @@ import ../state/figures
 import ../state/picking
 import ../state/study
 import ../wording { rate_text, run_name }
+import ./counts { CountsDialog }
 
 pub view SelectionPanel() {
   <section id="selection" class="panel" aria-label="Selection">
@@ -45,6 +46,7 @@ view Filter(name: Str, on.remove, ...button) {
 }
 
 view Combined() {
+  var shows_counts = false
   live tally = figures.selected.tally
 
   <p><strong class="total">{rate_text(@tally)}</strong>" {study.returning.phrase}, per week"</p>
@@ -59,4 +61,8 @@ view Combined() {
   } else {
     <p class="caption">"Click a group below to study only its people."</p>
   }
+  <p class="caption">
+    <button class="link" on.click={@shows_counts = true}>"See the counts"</button>
+  </p>
+  if @shows_counts { <CountsDialog on.close={@shows_counts = false}/> }
 }

@@ -1,0 +1,77 @@
+// The whole counts that the selection's rate is made from, to check or to take away.
+import browser
+import csv
+import fields
+import icons { Icon }
+import extra/data_table
+import widgets/dialog { Dialog }
+import ../rules/grid { Spot }
+import ../rules/tally { Tally }
+import ../state/figures
+import ../state/study
+import ../wording { iso_week_name, rate_text, week_name }
+
+data Count { cohort: Int, age: Int, week: Int, returned: Int, people: Int }
+Count is fields.Fields
+
+fn count_at(spot: Spot) -> Count? {
+  tally = try study.counts.at(spot)
+  Count {
+    cohort: spot.cohort,
+    age: spot.age,
+    week: spot.week(),
+    returned: tally.returned,
+    people: tally.people,
+  }
+}
+
+fn download(counts: [Count]) {
+  var writer = csv.Writer.for_programs(',')
+  writer.write_row(["cohort", "weeks_since_joining", "calendar_week", "returned", "people"])
+  for row in counts {
+    writer.write_row([
+      iso_week_name(row.cohort),
+      "{row.age}",
+      iso_week_name(row.week),
+      "{row.returned}",
+      "{row.people}",
+    ])
+  }
+
+  Files.download(File([writer.take_text()], "retention-{study.returning.name}.csv"))
+}
+
+pub view CountsDialog(on.close) {
+  live rows = figures.selected.spots.filter_map(count_at)
+  live columns = [
+    data_table.column("cohort", "Cohort"),
+    data_table.column("age", "Age", numeric: true),
+    data_table.column("week", "Week of"),
+    data_table.column("returned", "Returned", numeric: true),
+    data_table.column("people", "People", numeric: true),
+  ]
+  live table = data_table.table(@rows, row => "{row.cohort}-{row.age}", @columns, is_paged: false)
+
+  <Dialog aria-labelledby="counts-title" on.close={on.close()}>
+    <h2 id="counts-title">"The counts behind the rate"</h2>
+    <p id="sum">{sum_text(figures.selected.tally)}</p>
+    <data_table.Table table={@table} label="Selected cells" cards={false} style.max-height="50vh">
+      view cell(row, field) {
+        match field {
+          "cohort" => "{week_name(row.cohort)}"
+          "week" => "{week_name(row.week)}"
+          else => "{@table.cell_text(row, field)}"
+        }
+      }
+    </data_table.Table>
+    <footer>
+      <button on.click={download(@rows)}><Icon name={icons.download}/>"Download CSV"</button>
+      <button class="primary" autofocus on.click={on.close()}>"Close"</button>
+    </footer>
+  </Dialog>
+}
+
+fn sum_text(total: Tally) -> Text {
+  "The finished cells add up to {total.returned.with_commas()} ÷ {total.people.with_commas()} "
+    + "= {rate_text(total)}."
+}
