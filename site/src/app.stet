@@ -5,6 +5,8 @@ import ./views/answers { Answers }
 import ./views/breakdown { Breakdown }
 import ./views/controls { ReturningPicker, StoryPicker }
 import ./views/curve_chart { CurveChart }
+import ./views/help { Help }
+import ./views/planted { Planted }
 import ./views/selection_panel { SelectionPanel }
 import ./views/timeline { Timeline }
 import ./views/trend_chart { TrendChart }
@@ -18,7 +20,7 @@ view Page() {
         <h1>"Retention Cohort Triangle"</h1>
         <p>"Who comes back to Fernpad, a made-up notes app"</p>
       </hgroup>
-      <div class="row"><StoryPicker/></div>
+      <div class="row"><StoryPicker/><Planted/><Help/></div>
     </header>
     <div class="settings"><ReturningPicker/><Timeline/></div>
     <Answers/>

@@ -12,7 +12,7 @@ const line_errors = 3.0
 const cell_errors = 3.5
 
 // What percent of the usual returns have to be missing.
-const line_depth = 15
+pub const line_depth = 15
 const cell_depth = 25
 
 pub data Findings {

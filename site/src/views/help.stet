@@ -1,0 +1,47 @@
+import icons { Icon }
+import widgets/dialog { Dialog }
+import widgets/shortcuts
+import ../rules/dips { line_depth, several }
+import ../state/keys
+
+pub view Help() {
+  var is_open = false
+
+  <button class="icon" aria-label="How it works" data-tip="How it works" on.click={@is_open = true}>
+    <Icon name={icons.info}/>
+  </button>
+  if @is_open {
+    <Dialog aria-labelledby="help-title" on.close={@is_open = false}>
+      <h2 id="help-title" tabindex="-1" autofocus>"How it works"</h2>
+      <Method/>
+      <h3>"Selecting"</h3>
+      <p>
+        "Click a cell or a heading, or drag across several. Hold Shift to add more. Lines of one "
+        "kind add up, and different kinds narrow each other. The arrow keys and Enter work too."
+      </p>
+      <shortcuts.Sheet commands={keys.commands}/>
+      <footer><button class="primary" on.click={@is_open = false}>"Close"</button></footer>
+    </Dialog>
+  }
+}
+
+view Method() {
+  <h3>"Counting"</h3>
+  <p>
+    "A cohort is the people who joined in one week, Monday to Sunday. A cell is the percent of "
+    "them who returned in a later week, and it has no rate until that Sunday is over. To combine "
+    "cells, the page adds up their people first, and divides last."
+  </p>
+  <h3>"Dips"</h3>
+  <p>
+    "A cell is low if it's over a tenth below its neighbors on each side. A cohort, an age or a "
+    "calendar week is blamed when at least {several} of its cells, and most of them, are low, and "
+    "together they fall {line_depth}% short and by more than chance would explain. A cell where two "
+    "dips cross counts for neither, so a dip's own rate can differ from its whole line's."
+  </p>
+  <h3>"Newer and older users"</h3>
+  <p>
+    "The cohorts that have finished the same age are split into two halves. Bad cohorts, bad weeks "
+    "and unattributed dips are left out, so that one accident doesn't pass for a trend."
+  </p>
+}
