@@ -2,6 +2,7 @@
 import ../rules/grid { Axis, Line }
 import ../rules/places { Place }
 import ../rules/selection { Selection, span }
+import ./address
 
 // `to` is the index of the last line that the pointer reached.
 data Drag { start: Place, from: Line, to: Int, is_adding: Bool, has_left_start: Bool = false }
@@ -15,7 +16,7 @@ pub var keeps_selection = false
 // The place that has the pointer or the keyboard's focus.
 pub var pointed: Place? = none
 
-pub var settled = Selection {}
+pub var settled = address.saved().selection
 var drag: Drag? = none
 
 // The charts follow a drag as it goes, though nothing is settled until it ends.

@@ -1,26 +1,28 @@
 // Which activity is being studied, how it's counted, and what that shows.
-import ../rules/audience { Audience, Group }
+import ../bookmark { DaysKnown }
+import ../rules/audience { Group }
 import ../rules/dips { diagnose }
 import ../rules/people { Returning }
 import ../rules/trend { Trend }
 import ../rules/triangle { Triangle }
 import ../sample/simulate { simulate }
 import ../sample/stories { Story, total_days }
+import ./address
 
 // A replay begins on the day when the first cell is finished.
 const replay_start = 14
 
-pub var story = Story.busy
-pub var seed = 1
-pub var returning = Returning.opened
-pub var audience = Audience {}
+pub var story = address.saved().story
+pub var seed = address.saved().seed
+pub var returning = address.saved().returning
+pub var audience = address.saved().audience
 
 // How many whole days of activity are known.
-pub var days: Size = total_days
+pub var days = address.saved().days
 pub var is_playing = false
 
 // The age at which older and newer cohorts are compared.
-pub var trend_age = 4
+pub var trend_age = address.saved().trend_age
 
 pub live plot = @story.plot(@seed)
 pub live everyone = simulate(@plot, @seed)
@@ -31,7 +33,7 @@ pub live comparison = Trend(@counts, @trend_age, @findings)
 
 pub fn choose_story(chosen: Story) { @story = chosen }
 
-pub fn draw_new_sample() { @seed += 1 }
+pub fn draw_new_sample() { @seed = @seed +% 1 }
 
 pub fn choose_returning(chosen: Returning) { @returning = chosen }
 
@@ -39,7 +41,7 @@ pub fn toggle_group(group: Group) { @audience = @audience.toggled(group) }
 
 pub fn compare_at(age: Int) { @trend_age = age }
 
-pub fn wind_to(chosen: Size) {
+pub fn wind_to(chosen: DaysKnown) {
   @is_playing = false
   @days = chosen
 }

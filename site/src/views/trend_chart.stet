@@ -1,4 +1,5 @@
 // Every cohort at one age, which is the evidence for whether newer users stay longer.
+import ../bookmark { trend_ages }
 import ../rules/grid { Spot }
 import ../rules/trend { Half }
 import ../sample/stories { total_weeks }
@@ -6,8 +7,6 @@ import ../state/picking
 import ../state/study
 import ../wording { rate_text, week_name }
 import ./chart { Chart, Dot, Legend, Level, Mark, Scale }
-
-const ages = [1, 2, 4, 8, 12]
 
 live spots = study.counts.spots().filter(spot => spot.age == study.trend_age)
 
@@ -26,7 +25,7 @@ pub view TrendChart() {
         value={study.trend_age}
         on.change={study.compare_at(value)}
       >
-        for age in ages { <option value="{age}">"In their week {age}"</option> }
+        for age in trend_ages { <option value="{age}">"In their week {age}"</option> }
       </select>
     </header>
     <Chart

@@ -1,0 +1,41 @@
+import test_tabs { css, open_tab, wait }
+
+with test_tabs
+
+test "a link shows someone else the same page" {
+  tab = open_tab("/")
+  tab.type("Story", "A slow slide")
+  tab.type("Data through", "100")
+  tab.type("Age to compare at", "In their week 2")
+  for control in [
+    "New sample", "Wrote", "Add to selection", "Sep 7 cohort", "Week of Oct 5", "Add to selection",
+  ] {
+    tab.click(control)
+  }
+
+  for group in ["Plus", "Imported notes"] { tab.click(css(".group", text: group)) }
+  wait(1s)
+  expect open_tab(tab.address(), browser: "colleague").screen() == tab.screen()
+}
+
+test "saving the address leaves the focus where it is" {
+  tab = open_tab("/")
+  tab.click("Sep 7 cohort")
+  wait(1s)
+  expect tab.address().ends_with("lines=cohort-1") and tab.is_focused("Sep 7 cohort")
+}
+
+test "the parts of an address that make no sense are ignored" {
+  tab = open_tab(
+    "/?story=x&sample=99999999999&days=9000&age=0&lines=age-3.age-3.week-99999999999.cohort--1.x"
+  )
+  expect tab.value("Data through") == "130" and tab.value("Age to compare at") == "4"
+  expect tab.texts(css(".filter")) == ["Week 3 after joining"]
+}
+
+test "the last sample is followed by the first" {
+  tab = open_tab("/?sample=4294967295")
+  tab.click("New sample")
+  wait(1s)
+  expect tab.address().contains("sample=0&")
+}
