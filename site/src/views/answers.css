@@ -1,4 +1,4 @@
-.answers { display: grid; grid-template-columns: minmax(16rem, 1fr) minmax(0, 3.4fr); gap: 12px }
+.answers { display: grid; grid-template-columns: minmax(16rem, 1fr) minmax(0, 3fr); gap: 12px }
 
 /* The cards keep to one row of one height, so the triangle stays put as they come and go. */
 .findings { display: grid; grid-auto-flow: column; grid-auto-columns: minmax(13.5rem, 1fr); gap: 12px; overflow-x: auto }

@@ -14,7 +14,7 @@ test "the page says what each dip follows, and a click on one selects it" {
     "Dip follows an age", "Week 6 after joining",
     "Dip follows a calendar week", "Week of Nov 23",
   ]
-  expect tab.count(css(".heading.blamed")) == 3
+  expect tab.count(css(".heading.blamed")) == 3 and tab.count(css(".marked.axis-week")) == 10
   tab.click(css(".finding.axis-week"))
   expect tab.texts(css(".filter")) == ["Week of Nov 23"]
 }

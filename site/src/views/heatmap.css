@@ -45,6 +45,7 @@ tr { background: none }
 .cell.rate { background: color-mix(in oklab, var(--deepest) calc(var(--heat) * 100%), var(--palest)) }
 .cell.below { --deepest: var(--below) }
 .cell.under-way { background: var(--hatching); box-shadow: inset 0 0 0 1px var(--border) }
+.cell.marked { box-shadow: inset 0 -2px 0 var(--axis) }
 .cell.faded { opacity: 0.36 }
 .cell.hinted { box-shadow: inset 0 0 0 1px var(--foreground) }
 .cell.faded.hinted { opacity: 0.7 }

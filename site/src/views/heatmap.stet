@@ -1,6 +1,6 @@
 // The triangle itself. It keeps its full size when the date is wound back, so nothing jumps about.
 import icons { Icon }
-import ../rules/grid { Line, Spot }
+import ../rules/grid { Axis, Line, Spot }
 import ../rules/places { Place, heading_of }
 import ../rules/so_far
 import ../sample/stories { total_weeks }
@@ -48,7 +48,10 @@ view Row(cohort: Int) {
       <Heading line={Line { axis: :cohort, index: cohort }}>{week_name(cohort)}</Heading>
     </th>
     <td class="size">
-      if 7 * cohort < study.days { {@joined.with_commas()} }
+      if 7 * cohort < study.days { "{@joined.with_commas()}" }
+      if so_far.is_under_way(Spot { cohort, age: 0 }, study.days) {
+        <span data-tip="So far">"+"</span>
+      }
     </td>
     <td>
       if cohort > 0 {
@@ -74,19 +77,28 @@ view Heading(line: Line, children: view()) {
   </Target>
 }
 
+// The kind of dip that this cell is evidence for.
+fn axis_blamed_for(spot: Spot) -> Axis? {
+  study.findings.dips.first_where(
+    dip => dip.readings.any(reading => reading.spot == spot and reading.is_low())
+  )?.line.axis
+}
+
 view Cell(spot: Spot) {
   live tally = study.counts.at(spot)
   live heat = heat_at(spot) else 0.0
+  live blamed_on = axis_blamed_for(spot)
   live spoken = if @tally is some(tally) { rate_text(tally) } else { "not finished" }
 
   <td>
     <Target
       place={Place { row: spot.cohort, column: spot.age }}
-      class="cell"
+      class="cell axis-{@blamed_on?.name else "none"}"
       class.rate={@tally is not none}
       class.under-way={so_far.is_under_way(spot, study.days)}
       class.hinted={picking.hinted?.has(spot) else false}
       class.faded={not picking.selected.covers(spot)}
+      class.marked={@blamed_on is not none}
       class.below={@heat < 0.0}
       style.--heat={@heat.abs().round_to(2)}
       aria-label="{week_name(spot.cohort)} cohort, week {spot.age}: {@spoken}"

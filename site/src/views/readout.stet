@@ -17,7 +17,8 @@ pub view Readout() {
     } else {
       <strong>"Click or drag to select"</strong>
       <p class="caption">
-        "A row joined together, a column is one age, and a diagonal ↗ is one calendar week."
+        "A row joined together, a column is one age, and a diagonal ↗ is one calendar week. "
+        "Underlined cells are the evidence for a dip."
       </p>
     }
   </div>
