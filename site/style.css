@@ -30,8 +30,10 @@ html, body { background: var(--paper) }
   background: var(--card);
 }
 
-.panel h2 { margin: 0; font-size: 1.1rem }
+.panel h2:not(dialog h2) { margin: 0; font-size: 1.1rem }
 .panel > header { display: flex; flex-wrap: wrap; align-items: center; gap: 8px 16px; margin-bottom: 10px }
 .panel > header > :first-child { margin-inline-end: auto }
 
 .caption { margin: 0; color: var(--muted-foreground); font-size: 0.78rem; line-height: 1.4 }
+
+dialog.roomy { width: min(38rem, 100vw - 1rem); max-width: none }

@@ -47,7 +47,8 @@ pub fn Census.cells(self) -> List<Text> {
   var cells = List<Text>()
   for cohort in 0..@days / 7 {
     for age in 1..@days / 7 - cohort {
-      cells.push(@percent((row, column) => row == cohort and column == age).to_fixed(0))
+      percent = @percent((row, column) => row == cohort and column == age)
+      cells.push(if 0.0 < percent < 0.5 { "<1" } else { percent.to_fixed(0) })
     }
   }
 

@@ -39,9 +39,14 @@ pub fn percent_text(percent: F64?) -> Text { percent.map(it => "{it.to_fixed(1)}
 
 pub fn rate_text(tally: Tally) -> Text { percent_text(tally.percent()) }
 
-// The triangle has room only for a whole number.
-pub fn short_rate_text(tally: Tally) -> Text { tally.percent()?.to_fixed(0) else "–" }
+// The triangle has room only for a whole number. A zero there always means that nobody returned.
+pub fn short_rate_text(tally: Tally) -> Text {
+  rounded = tally.percent()?.to_fixed(0) else "–"
+  if rounded == "0" and tally.returned > 0 { "<1" } else { rounded }
+}
 
+expect short_rate_text(Tally { returned: 1, people: 300 }) == "<1"
+expect short_rate_text(Tally { returned: 0, people: 300 }) == "0"
 expect week_name(18) == "Jan 4"
 expect rate_text(Tally { returned: 2, people: 3 }) == "66.7%"
 expect rate_text(Tally { returned: 0, people: 0 }) == "–"

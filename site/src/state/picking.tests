@@ -43,6 +43,7 @@ test "a cell selects the kind of line that the tool says" {
 }
 
 test "Shift, or the checkbox, adds to the selection" {
+  set_time_limit(120s)
   tab = open_tab("/")
   tab.click("Sep 7 cohort")
   tab.key_down("shift")

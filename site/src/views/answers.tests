@@ -17,6 +17,7 @@ test "the page says what each dip follows, and a click on one selects it" {
   expect tab.count(css(".heading.blamed")) == 3 and tab.count(css(".marked.axis-week")) == 10
   tab.click(css(".finding.axis-week"))
   expect tab.texts(css(".filter")) == ["Week of Nov 23"]
+  expect tab.is_visible("The dip's card uses the 10 of 12 cells it could compare.")
 }
 
 test "the findings follow the definition of returning, and the group" {

@@ -1,2 +1,7 @@
 select { width: auto }
 .control { display: flex; flex-wrap: wrap; align-items: center; gap: 4px 10px }
+
+@media (max-width: 440px) {
+  .segmented { flex-wrap: wrap }
+  .segmented button { padding-inline: 8px; font-size: 0.8rem }
+}

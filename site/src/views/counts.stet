@@ -44,17 +44,17 @@ fn download(counts: [Count]) {
 pub view CountsDialog(on.close) {
   live rows = figures.selected.spots.filter_map(count_at)
   live columns = [
-    data_table.column("cohort", "Cohort"),
-    data_table.column("age", "Age", numeric: true),
-    data_table.column("week", "Week of"),
-    data_table.column("returned", "Returned", numeric: true),
-    data_table.column("people", "People", numeric: true),
+    data_table.column("cohort", "Cohort", width: 96),
+    data_table.column("age", "Age", width: 76),
+    data_table.column("returned", "Returned", width: 108),
+    data_table.column("people", "People", width: 96),
+    data_table.column("week", "Week of", width: 104),
   ]
   live table = data_table.table(@rows, row => "{row.cohort}-{row.age}", @columns, is_paged: false)
 
-  <Dialog aria-labelledby="counts-title" on.close={on.close()}>
+  <Dialog class="roomy" aria-labelledby="counts-title" on.close={on.close()}>
     <h2 id="counts-title">"The counts behind the rate"</h2>
-    <p id="sum">{sum_text(figures.selected.tally)}</p>
+    <p id="sum">{sum_text(@rows.size, figures.selected.tally)}</p>
     <data_table.Table table={@table} label="Selected cells" cards={false} style.max-height="50vh">
       view cell(row, field) {
         match field {
@@ -71,7 +71,7 @@ pub view CountsDialog(on.close) {
   </Dialog>
 }
 
-fn sum_text(total: Tally) -> Text {
-  "The finished cells add up to {total.returned.with_commas()} ÷ {total.people.with_commas()} "
-    + "= {rate_text(total)}."
+fn sum_text(cells: Int, total: Tally) -> Text {
+  "Adding up {cells.with_noun("finished cell", "finished cells")} gives "
+    + "{total.returned.with_commas()} ÷ {total.people.with_commas()} = {rate_text(total)}."
 }

@@ -12,7 +12,7 @@ test "the table and the download list the selected cells, which add up to the ra
     census.count((cohort, age) => cohort == 1 and age == 1),
   )
   expect tab.texts(css("dialog tbody tr", showing: "Sep 14"))
-    == ["Aug 31 2 Sep 14 {first.0} {first.1}", "Sep 7 1 Sep 14 {second.0} {second.1}"]
+    == ["Aug 31 2 {first.0} {first.1} Sep 14", "Sep 7 1 {second.0} {second.1} Sep 14"]
 
   rate = census.rate((cohort, age) => cohort + age == 2)
   expect tab.has_text(

@@ -18,7 +18,9 @@ pub view Heatmap() {
           <td class="name"></td>
           <td class="size"></td>
           <td class="handle"></td>
-          <td colspan={total_weeks - 1}>"Weeks since joining →"</td>
+          <td colspan={total_weeks - 1}>
+            "Weeks since joining →"<span class="narrow-only">" (scroll)"</span>
+          </td>
         </tr>
         <tr>
           <th class="name">"Joined"</th>

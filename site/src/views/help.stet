@@ -11,7 +11,7 @@ pub view Help() {
     <Icon name={icons.info}/>
   </button>
   if @is_open {
-    <Dialog aria-labelledby="help-title" on.close={@is_open = false}>
+    <Dialog class="roomy" aria-labelledby="help-title" on.close={@is_open = false}>
       <h2 id="help-title" tabindex="-1" autofocus>"How it works"</h2>
       <Method/>
       <h3>"Selecting"</h3>
@@ -35,7 +35,7 @@ view Method() {
   <h3>"Dips"</h3>
   <p>
     "A cell is low if it's over a tenth below its neighbors on each side. A cohort, an age or a "
-    "calendar week is blamed when at least {several} of its cells, and most of them, are low, and "
+    "week is blamed only if at least {several} of its cells, and most of them, are low, and "
     "together they fall {line_depth}% short and by more than chance would explain. A cell where two "
     "dips cross counts for neither, so a dip's own rate can differ from its whole line's."
   </p>

@@ -61,8 +61,21 @@ view Combined() {
   } else {
     <p class="caption">"Click a group below to study only its people."</p>
   }
+  <EvidenceNote/>
   <p class="caption">
     <button class="link" on.click={@shows_counts = true}>"See the counts"</button>
   </p>
   if @shows_counts { <CountsDialog on.close={@shows_counts = false}/> }
+}
+
+// Says why a dip's card can have a different rate from the line that it selects.
+view EvidenceNote() {
+  dip = study.findings.dips.first_where(found => picking.selected.lines == [found.line]) else return
+  cells = figures.selected.spots.size
+
+  if dip.readings.size < cells {
+    <p class="caption">
+      "The dip's card uses the {dip.readings.size} of {cells} cells it could compare."
+    </p>
+  }
 }
