@@ -62,3 +62,15 @@ test "the answer compares the two halves at week 4, without the bad cohort or th
   tab.type("Story", "Calm waters")
   expect tab.is_visible("No clear change") and tab.is_visible("None found")
 }
+
+test "a dip is set against the three cohorts on its lower side" {
+  (tab, census) = (open_tab("/?story=false_alarm"), census_of(story: :false_alarm))
+  usual_returns = [7, 8].sum(row => {
+    before = census.percent((cohort, age) => age == 11 - row and row - 3 <= cohort < row)
+    after = census.percent((cohort, age) => age == 11 - row and row < cohort <= row + 3)
+    (min(before, after) / 100.0 * F64(census.cohorts[row].size)).round()
+  })
+
+  usual = 100.0 * usual_returns / F64(census.cohorts[7].size + census.cohorts[8].size)
+  expect tab.has_text(css(".finding.stray"), "against {usual.to_fixed(1)}%.")
+}
