@@ -71,6 +71,7 @@ test "a group filters the triangle and the other chart, until its chip is remove
   expect tab.texts(css("#plan .returned")) == by_plan(census).map(part => part.rate((_, _) => true))
   tab.click(css(".group", text: "Invited a friend"))
   expect tab.texts(css("td .rate")) == team.only(one => one.first_week == :invited).cells()
+  expect tab.is_visible("% returned: Team, Invited a friend")
   tab.click("Remove Team")
   expect tab.texts(css("td .rate")) == census.only(one => one.first_week == :invited).cells()
 }

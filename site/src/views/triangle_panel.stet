@@ -1,14 +1,18 @@
 import icons { Icon }
 import ../rules/grid { Axis }
 import ../state/picking
+import ../state/study
 import ./heatmap { Heatmap }
 import ./readout { Readout }
 import ./shading { ColorKey }
 
 pub view TrianglePanel() {
+  live groups = study.audience.groups().map(group => group.label()).join(", ")
+  live title = if @groups.is_empty() { "Percent who returned" } else { "% returned: {@groups}" }
+
   <section class="panel" aria-label="Triangle">
     <header>
-      <h2>"Percent who returned"</h2>
+      <h2>{@title}</h2>
       <div class="segmented" role="group" aria-label="What a click on a cell selects">
         <Tool axis={:cohort}><Icon name={icons.move_horizontal}/>"Cohorts"</Tool>
         <Tool axis={:age}><Icon name={icons.move_vertical}/>"Ages"</Tool>
