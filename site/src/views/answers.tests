@@ -65,12 +65,16 @@ test "the answer compares the two halves at week 4, without the bad cohort or th
 
 test "a dip is set against the three cohorts on its lower side" {
   (tab, census) = (open_tab("/?story=false_alarm"), census_of(story: :false_alarm))
-  usual_returns = [7, 8].sum(row => {
+  usual_returns = [7, 8].map(row => {
     before = census.percent((cohort, age) => age == 11 - row and row - 3 <= cohort < row)
     after = census.percent((cohort, age) => age == 11 - row and row < cohort <= row + 3)
     (min(before, after) / 100.0 * F64(census.cohorts[row].size)).round()
   })
 
-  usual = 100.0 * usual_returns / F64(census.cohorts[7].size + census.cohorts[8].size)
+  usual = 100.0 * usual_returns.sum() / F64(census.cohorts[7].size + census.cohorts[8].size)
   expect tab.has_text(css(".finding.stray"), "against {usual.to_fixed(1)}%.")
+
+  (returns, _) = census.count((cohort, age) => cohort == 7 and age == 4)
+  filled = (100.0 * F64(returns) / usual_returns[0]).floor().to_fixed(0)
+  expect tab.attribute(css(".shortfalls > :first-child"), "style") == "--filled: {filled}%;"
 }

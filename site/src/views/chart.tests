@@ -26,6 +26,8 @@ test "the curve has a dot over each age that the selection has finished" {
 
   start = height_of(tab, "#curve", ".overall line:first-of-type", "y1")
   expect start.is_near(census.percent((_, age) => age == 1), 0.01)
+  end = height_of(tab, "#curve", ".overall line:last-of-type", "y2")
+  expect end.is_near(census.percent((_, age) => age == 17), 0.01)
 }
 
 test "the trend chart, and the answer, follow the age to compare at" {
@@ -43,4 +45,10 @@ test "the trend chart, and the answer, follow the age to compare at" {
   expect tab.is_visible("Older {older.to_fixed(1)}%")
     and tab.is_visible("Newer {newer.to_fixed(1)}%")
   expect tab.has_text(css("#answer"), "In their week 8, {newer.to_fixed(1)}% of newer users")
+}
+
+test "the shading begins where the finished weeks end" {
+  tab = open_tab("/?days=73")  // Nine of 18 ages have a cell, and six of 19 cohorts have a week 4.
+  expect tab.attribute(css("#curve rect"), "x") == "50.00%"
+  expect tab.attribute(css("#trend rect"), "x") == "31.58%"
 }

@@ -43,3 +43,11 @@ test "cells can be colored by how far they are from their column's average" {
       == "--heat: {min(1.0, gap.abs() / 0.4).round_to(2)};"
   }
 }
+
+test "the highest rate has the deepest color" {
+  (tab, census) = (open_tab("/?days=21"), census_of())
+  highest = census.percent((cohort, age) => cohort == 1 and age == 1)
+  lower = census.percent((cohort, age) => cohort == 0 and age == 2)
+  expect tab.attribute(css("#place_1_1"), "style") == "--heat: 1;"
+  expect tab.attribute(css("#place_0_2"), "style") == "--heat: {(lower / highest).round_to(2)};"
+}
