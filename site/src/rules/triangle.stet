@@ -6,10 +6,10 @@ import ./tally { Tally, pool }
 
 // Whether all seven days of the spot's week are among the first `days`. The week of joining, age 0,
 // has no return rate, so it's never one of these.
-pub fn is_finished(spot: Spot, days: Int) -> Bool {
+pub fn is_finished(spot: Spot, days: Size) -> Bool {
   claim result == (spot.cohort >= 0 and spot.age >= 1 and 7 * (spot.cohort + spot.age) + 7 <= days)
 
-  spot.cohort >= 0 and spot.age >= 1 and spot.week() < days / 7
+  spot.cohort >= 0 and spot.age >= 1 and spot.age < days / 7 - spot.cohort
 }
 
 // There's a row for each cohort whose week of joining is over, and each row begins at age 1.
