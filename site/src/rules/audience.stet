@@ -41,5 +41,16 @@ fn Audience.includes(self, person: Person) -> Bool {
 }
 
 pub fn Audience.among(self, cohorts: [Cohort]) -> List<Cohort> {
+  // Each cohort keeps its place, and exactly those of its people who are in every chosen group.
+  claim result.size == cohorts.size
+  claim every index, cohort in cohorts {
+    result[index] == cohort.filter(person => is_in(person, self))
+  }
+
   cohorts.map(cohort => cohort.filter(person => @includes(person)))
+}
+
+pub spec fn is_in(person: Person, audience: Audience) -> Bool {
+  (audience.plan else person.plan) == person.plan
+    and (audience.first_week else person.first_week) == person.first_week
 }

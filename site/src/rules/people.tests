@@ -25,3 +25,14 @@ test "joining isn't returning, and nor is a week after someone has left" {
   person = person_with(Activity { opened: 1 })
   expect [0, 1, 2].map(age => person.returned(age, :opened)) == [false, true, false]
 }
+
+test "a missed week isn't made up for by the one before it or the one after" {
+  busy = Activity { opened: 0b111, wrote: 1, shared: 1 }
+  person = Person { ..person_with(busy), later_weeks: [busy, Activity {}, busy] }
+  returning = Returning.all[each(0..Returning.all.size)]
+  expect [1, 2, 3, 4].map(age => person.returned(age, returning)) == [true, false, true, false]
+}
+
+test "a whole week includes its Sunday" {
+  expect person_with(Activity { opened: 0b1000000 }).returned(1, :opened)
+}

@@ -1,7 +1,7 @@
 // The counts of who came back. A Triangle has no place for a week that hasn't finished, and every
 // rate on the page is read from one.
 import ./grid { Line, Spot }
-import ./people { Cohort, Returning }
+import ./people { Cohort, Returning, is_return }
 import ./tally { Tally, pool }
 
 // Whether all seven days of the spot's week are among the first `days`. The week of joining, age 0,
@@ -24,7 +24,8 @@ pub fn Triangle.new(cohorts: [Cohort], returning: Returning, days: Size) -> Tria
   claim every spot: Spot {
     if result.at(spot) is some(tally) {
       tally.people == cohorts[spot.cohort].size
-        and tally.returned == cohorts[spot.cohort].count(one => one.returned(spot.age, returning))
+        and tally.returned
+          == cohorts[spot.cohort].count(one => is_return(one.activity_at(spot.age), returning, 7))
     }
   }
 
