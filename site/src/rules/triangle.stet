@@ -88,3 +88,15 @@ pub proof fn nobody_is_lost_to_the_future(triangle: Triangle, spots: [Spot]) {
 
   claim triangle.combined(spots).returned == triangle.combined(spots).people
 }
+
+// A triangle holds nothing but its date and its finished cells.
+pub proof fn same_cells_make_the_same_triangle(one: Triangle, other: Triangle) {
+  require one.days == other.days and every spot: Spot { one.at(spot) == other.at(spot) }
+  claim identical(one, other)
+
+  prove every cohort, row in one.rows { identical(row, other.rows[cohort]) } by {
+    prove every index, tally in row { tally == other.rows[cohort][index] } by {
+      prove one.at(Spot { cohort, age: index + 1 }) == other.at(Spot { cohort, age: index + 1 })
+    }
+  }
+}

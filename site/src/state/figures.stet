@@ -18,11 +18,7 @@ live first_week_counts = FirstWeek.all.map(first_week => count_group(:first_week
 pub live by_plan = @plan_counts.map(((group, counts)) => figures_for(group, counts))
 pub live by_first_week = @first_week_counts.map(((group, counts)) => figures_for(group, counts))
 
-// A chart follows the other chart's filter but not its own, so that its groups can be compared.
-fn count_group(group: Group) -> (Group, Triangle) {
-  members = study.audience.narrowed_to(group).among(study.everyone)
-  (group, Triangle(members, study.returning, study.days))
-}
+fn count_group(group: Group) -> (Group, Triangle) { (group, study.counts_for(group)) }
 
 fn figures_for(group: Group, counts: Triangle) -> GroupFigures {
   GroupFigures {

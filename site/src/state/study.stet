@@ -2,7 +2,9 @@
 import ../bookmark { DaysKnown }
 import ../rules/audience { Group }
 import ../rules/dips { diagnose }
+import ../rules/grid { Spot }
 import ../rules/people { Returning }
+import ../rules/so_far
 import ../rules/trend { Trend }
 import ../rules/triangle { Triangle }
 import ../sample/simulate { simulate }
@@ -25,11 +27,24 @@ pub var is_playing = false
 pub var trend_age = address.saved().trend_age
 
 pub live plot = @story.plot(@seed)
-pub live everyone = simulate(@plot, @seed)
-pub live cohorts = @audience.among(@everyone)
+
+// These hold the whole story, with the weeks that haven't finished. They're private, so that other
+// files can't make a rate from them, and only get a Triangle or a bare count so far.
+live everyone = simulate(@plot, @seed)
+live cohorts = @audience.among(@everyone)
+
 pub live counts = Triangle(@cohorts, @returning, @days)
 pub live findings = diagnose(@counts)
 pub live comparison = Trend(@counts, @trend_age, @findings)
+
+// A chart follows the other chart's filter but not its own, so that its groups can be compared.
+pub fn counts_for(group: Group) -> Triangle {
+  Triangle(@audience.narrowed_to(group).among(@everyone), @returning, @days)
+}
+
+pub fn joined_so_far(cohort: Int) -> Int { so_far.joined(@cohorts, cohort, @days) }
+
+pub fn returned_so_far(spot: Spot) -> Int { so_far.returned(@cohorts, spot, @returning, @days) }
 
 pub fn choose_story(chosen: Story) { @story = chosen }
 

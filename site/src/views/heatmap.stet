@@ -43,7 +43,7 @@ pub view Heatmap() {
 }
 
 view Row(cohort: Int) {
-  live joined = so_far.joined(study.cohorts, cohort, study.days)
+  live joined = study.joined_so_far(cohort)
 
   <tr id="cohort-{cohort}">
     <th scope="row" class="name">

@@ -30,7 +30,7 @@ fn describe_cell(spot: Spot) -> Text {
   }
 
   if not so_far.is_under_way(spot, study.days) { return "This week hasn't begun." }
-  returned = so_far.returned(study.cohorts, spot, study.returning, study.days)
+  returned = study.returned_so_far(spot)
   "{returned} so far, after {study.days % 7} of 7 days. It's left out of every rate."
 }
 
