@@ -2,6 +2,7 @@
 import ./grid { Axis, Line, Spot }
 import ./tally { Tally, pool }
 import ./triangle { Triangle }
+import ./usual { neighbor, side_of, usual_count }
 
 // How many cohorts on each side a cell is compared with.
 const reach = 3
@@ -25,20 +26,33 @@ pub fn read_cell(triangle: Triangle, spot: Spot, axis: Axis, ignored: [Line]) ->
       and every line in ignored { not line.has(spot) }
   }
 
+  // There's a reading exactly when the cell can be compared, and it has just the usual count.
+  claim result?.usual.returned == usual_count(triangle, spot, axis, ignored)
+  claim if result is some(reading) { reading.usual.people == reading.actual.people }
+
   if spot.is_on_any(ignored) { return none }
   actual = try triangle.at(spot)
   sides = [-1, 1]
-    .map(
-      step => triangle.combined(
-        neighbors(spot, axis, step).filter(near => not near.is_on_any(ignored))
-      )
-    )
+    .map(step => pool_side(triangle, spot, axis, step, ignored))
     .filter(side => side.people > 0)
 
   // Rates fall with age anyway, so an age can't be judged until the one after it is known.
   if axis == :age and sides.size < 2 { return none }
   lower = try sides.min_by(side => side.scaled_to(actual.people).returned)
   Reading { spot, actual, usual: lower.scaled_to(actual.people) }
+}
+
+fn pool_side(triangle: Triangle, spot: Spot, axis: Axis, step: Int, ignored: [Line]) -> Tally {
+  claim result.returned == side_of(triangle, spot, axis, step, ignored).returned
+  claim result.people == side_of(triangle, spot, axis, step, ignored).people
+
+  nearby = neighbors(spot, axis, step)
+  total = triangle.combined(nearby.filter(near => not near.is_on_any(ignored)))
+  prove total.returned
+    == nearby.sum(near => neighbor(triangle, near.cohort, near.age, ignored).returned)
+  prove total.people
+    == nearby.sum(near => neighbor(triangle, near.cohort, near.age, ignored).people)
+  total
 }
 
 // For an age, that's the same cohort a week away. Otherwise it's nearby cohorts at the same age.

@@ -29,7 +29,23 @@ pub fn Line.has(self, spot: Spot) -> Bool {
   spot.line(@axis).index == @index
 }
 
-pub fn Spot.is_on_any(self, lines: [Line]) -> Bool { lines.any(line => line.has(self)) }
+pub fn Spot.is_on_any(self, lines: [Line]) -> Bool {
+  claim result == lies_on_any(@cohort, @age, lines)
+
+  lines.any(line => line.has(self))
+}
+
+pub spec fn lies_on(cohort: Int, age: Int, line: Line) -> Bool {
+  match line.axis {
+    :cohort => cohort == line.index
+    :age => age == line.index
+    :week => cohort + age == line.index
+  }
+}
+
+pub spec fn lies_on_any(cohort: Int, age: Int, lines: [Line]) -> Bool {
+  any line in lines { lies_on(cohort, age, line) }
+}
 
 // A position along a cohort is an age. Along an age or a week, it's a cohort.
 pub fn Line.spot_at(self, position: Int) -> Spot {

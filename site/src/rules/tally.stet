@@ -28,9 +28,22 @@ pub fn Tally.percent(self) -> F64? {
 pub fn Tally.scaled_to(self, people: Int) -> Tally {
   require @people > 0 and people >= 0
   claim result.people == people
+  claim result.returned == nearest_whole(@returned * people, @people)
   claim 2 * (result.returned * @people - @returned * people).abs() <= @people
 
   Tally { returned: (2 * @returned * people + @people) / (2 * @people), people }
+}
+
+// A fraction, with a half rounded up.
+pub spec fn nearest_whole(numerator: Int, denominator: Int) -> Int {
+  require denominator > 0
+
+  (2 * numerator + denominator) / (2 * denominator)
+}
+
+pub proof fn below_the_nearest_is_below(whole: Int, numerator: Int, denominator: Int) {
+  require denominator > 0 and 0 <= whole < nearest_whole(numerator, denominator)
+  claim whole * denominator < numerator
 }
 
 // How many standard errors this rate is above the other, by the usual test of two proportions.

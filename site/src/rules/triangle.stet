@@ -46,9 +46,16 @@ pub fn Triangle.weeks(self) -> Int { @rows.size }
 
 pub fn Triangle.at(self, spot: Spot) -> Tally? {
   claim (result is not none) == is_finished(spot, @days)
+  claim result == @cell(spot.cohort, spot.age)
 
   if not is_finished(spot, @days) { return none }
   @rows[spot.cohort][spot.age - 1]
+}
+
+// This is `at` for claims, whose numbers needn't fit in a Spot.
+pub spec fn Triangle.cell(self, cohort: Int, age: Int) -> Tally? {
+  row = @rows.get(cohort) else return none
+  row.get(age - 1)
 }
 
 // Every finished spot, a row at a time.

@@ -1,0 +1,101 @@
+// What a cell's usual count has to be. The definitions here use none of evidence.stet's helpers or
+// limits, so that one slip can't change both. Nothing here is compiled into the page.
+import ./evidence { read_cell }
+import ./grid { Axis, Line, Spot, lies_on_any }
+import ./tally { below_the_nearest_is_below, nearest_whole }
+import ./triangle { Triangle }
+
+// The summed counts of some of a cell's neighbors.
+pub spec data Side { returned: Int, people: Int }
+
+// This is none for a cell that can't be compared.
+pub spec fn usual_count(triangle: Triangle, spot: Spot, axis: Axis, ignored: [Line]) -> Int? {
+  own = triangle.cell(spot.cohort, spot.age) else return none
+  if lies_on_any(spot.cohort, spot.age, ignored) { return none }
+  earlier = at_rate_of(side_of(triangle, spot, axis, -1, ignored), own.people)
+  later = at_rate_of(side_of(triangle, spot, axis, 1, ignored), own.people)
+  if earlier is some(one) and later is some(other) { return min(one, other) }
+  if axis == :age { return none }
+  if earlier is none { later } else { earlier }
+}
+
+pub spec fn at_rate_of(neighbors: Side, people: Int) -> Int? {
+  if neighbors.people <= 0 { return none }
+  nearest_whole(neighbors.returned * people, neighbors.people)
+}
+
+// The same cohort a week away if an age is being judged, or else three cohorts at the same age.
+pub spec fn side_of(
+  triangle: Triangle,
+  spot: Spot,
+  axis: Axis,
+  step: Int,
+  ignored: [Line],
+) -> Side {
+  if axis == :age {
+    return neighbor(triangle, spot.cohort, spot.age + step, ignored)
+  }
+
+  first = neighbor(triangle, spot.cohort + step, spot.age, ignored)
+  second = neighbor(triangle, spot.cohort + 2 * step, spot.age, ignored)
+  third = neighbor(triangle, spot.cohort + 3 * step, spot.age, ignored)
+  Side {
+    returned: first.returned + second.returned + third.returned,
+    people: first.people + second.people + third.people,
+  }
+}
+
+// A cell adds nothing if it hasn't finished, or is on an ignored line.
+pub spec fn neighbor(triangle: Triangle, cohort: Int, age: Int, ignored: [Line]) -> Side {
+  if triangle.cell(cohort, age) is some(tally) and not lies_on_any(cohort, age, ignored) {
+    Side { returned: tally.returned, people: tally.people }
+  } else {
+    Side { returned: 0, people: 0 }
+  }
+}
+
+// A cell whose rate is as good as that of either side is never called low.
+pub proof fn low_is_below_each_side(
+  triangle: Triangle,
+  spot: Spot,
+  axis: Axis,
+  ignored: [Line],
+  step: Int,
+) {
+  require step is -1 | 1
+
+  spec side = side_of(triangle, spot, axis, step, ignored)
+  claim if read_cell(triangle, spot, axis, ignored) is some(reading)
+      and reading.is_low()
+      and side.people > 0 {
+    reading.actual.returned * side.people < side.returned * reading.actual.people
+  }
+
+  if read_cell(triangle, spot, axis, ignored) is some(reading)
+      and reading.is_low()
+      and side.people > 0 {
+    below_the_nearest_is_below(
+      reading.actual.returned,
+      side.returned * reading.actual.people,
+      side.people,
+    )
+  }
+}
+
+// Whatever the counts on the ignored lines are, a cell's reading is the same.
+pub proof fn ignored_lines_change_no_reading(
+  one: Triangle,
+  other: Triangle,
+  spot: Spot,
+  axis: Axis,
+  ignored: [Line],
+) {
+  require one.days == other.days
+  require every cohort in 0..one.days / 7 {
+    every age in 1..one.days / 7 {
+      lies_on_any(cohort, age, ignored) or one.cell(cohort, age) == other.cell(cohort, age)
+    }
+  }
+
+  claim read_cell(one, spot, axis, ignored) == read_cell(other, spot, axis, ignored)
+}
