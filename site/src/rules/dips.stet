@@ -81,11 +81,15 @@ fn find_suspects(triangle: Triangle) -> List<Line> {
   lines.filter(line => suspects.has(line))
 }
 
-// Keeps the suspects that are still dips without any of the others' cells.
+// Keeps the suspects that are still dips without any of the others' cells. One that's cleared gives
+// its cells back, so the rest are then judged again.
 fn confirm(triangle: Triangle, suspects: [Line]) -> List<Evidence> {
-  suspects
-    .map(line => gather(triangle, line, suspects.filter(other => other != line)))
-    .filter(is_dip)
+  var lines: List<Line> = suspects
+  loop {
+    gathered = lines.map(line => gather(triangle, line, lines.filter(other => other != line)))
+    if gathered.all(is_dip) { return gathered }
+    lines = gathered.filter(is_dip).map(dip => dip.line)
+  }
 }
 
 fn find_strays(triangle: Triangle, blamed: [Line]) -> List<Evidence> {

@@ -41,6 +41,15 @@ test "a week needs most of its cohorts" {
   expect blamed(with_drop(spot => spot.week() == 8 and spot.cohort >= 3, percent: 0)) == [week(8)]
 }
 
+test "a suspect that's cleared gives its healthy cell back to the week that crosses it" {
+  suspects = [cohort(1), week(8)]
+  half = triangle_of(12, 300, spot => if spot.week() == 8 and spot.cohort >= 4 { 0 } else { 150 })
+  expect confirm(half, suspects) == []
+
+  most = triangle_of(12, 300, spot => if spot.week() == 8 and spot.cohort >= 3 { 0 } else { 150 })
+  expect confirm(most, suspects).map(dip => (dip.low_count(), dip.readings.size)) == [(5, 8)]
+}
+
 test "three bad cohorts aren't taken for the weeks that they share" {
   lines = [cohort(0), cohort(2), cohort(3)]
   expect blamed(with_drop(spot => spot.is_on_any(lines))) == lines

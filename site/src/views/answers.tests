@@ -78,3 +78,9 @@ test "a dip is set against the three cohorts on its lower side" {
   filled = (100.0 * F64(returns) / usual_returns[0]).floor().to_fixed(0)
   expect tab.attribute(css(".shortfalls > :first-child"), "style") == "--filled: {filled}%;"
 }
+
+// This story has no bad week. One seems bad only if two lines that aren't blamed are left out.
+test "a week isn't blamed by leaving out cells that could be compared" {
+  tab = open_tab("/?story=mystery&sample=3&start=browsed&returning=wrote&days=84")
+  expect tab.is_visible("% returned: Only looked") and tab.count(css(".finding.axis-week")) == 0
+}
