@@ -47,11 +47,38 @@ pub fn diagnose(triangle: Triangle) -> Findings {
     }
   }
 
+  // A dip is judged on all of its cells that can be compared. Only the other blamed lines are left
+  // out of its evidence, and out of its usual counts.
+  claim every dip in result.dips {
+    dip.is_whole(triangle, result.dips.map(other => other.line).filter(line => line != dip.line))
+  }
+
+  // Any blamed line has three low cells or more, which are most of them, and is 15% short in all.
+  claim every dip in result.dips { is_wide_and_deep(dip) }
+
+  // A stray is a finished cell on no blamed line, which is a quarter or more below its usual count.
+  claim every stray in result.strays {
+    stray.line.axis == :week
+      and stray.is_true(triangle, result.dips.map(dip => dip.line))
+      and every reading in stray.readings {
+        4 * reading.actual.returned <= 3 * reading.usual.returned
+      }
+  }
+
   dips = confirm(triangle, find_suspects(triangle))
   Findings { dips, strays: find_strays(triangle, dips.map(dip => dip.line)) }
 }
 
+pub spec fn is_wide_and_deep(dip: Evidence) -> Bool {
+  low = dip.readings.count(reading => 10 * reading.actual.returned < 9 * reading.usual.returned)
+  actual = dip.readings.sum(reading => reading.actual.returned)
+  usual = dip.readings.sum(reading => reading.usual.returned)
+  low >= 3 and 2 * low > dip.readings.size and 100 * actual <= 85 * usual
+}
+
 fn is_dip(evidence: Evidence) -> Bool {
+  claim if result { is_wide_and_deep(evidence) }
+
   low = evidence.low_count()
   is_widespread = low >= several and 2 * low > evidence.readings.size
   depth = line_depth + edge_allowance(evidence.line)
@@ -84,24 +111,47 @@ fn find_suspects(triangle: Triangle) -> List<Line> {
 // Keeps the suspects that are still dips without any of the others' cells. One that's cleared gives
 // its cells back, so the rest are then judged again.
 fn confirm(triangle: Triangle, suspects: [Line]) -> List<Evidence> {
+  claim every dip in result {
+    is_wide_and_deep(dip)
+      and dip.is_whole(triangle, result.map(other => other.line).filter(line => line != dip.line))
+  }
+
   var lines: List<Line> = suspects
   loop {
     gathered = lines.map(line => gather(triangle, line, lines.filter(other => other != line)))
+    prove gathered.map(dip => dip.line) == lines
     if gathered.all(is_dip) { return gathered }
     lines = gathered.filter(is_dip).map(dip => dip.line)
   }
 }
 
 fn find_strays(triangle: Triangle, blamed: [Line]) -> List<Evidence> {
-  triangle.spots()
-    .filter_map(spot => read_cell(triangle, spot, :week, blamed))
-    .filter(is_stray)
+  claim every stray in result { stray.line.axis == :week and stray.is_true(triangle, blamed) }
+  claim every stray in result {
+    every reading in stray.readings { 4 * reading.actual.returned <= 3 * reading.usual.returned }
+  }
+
+  readings = triangle.spots().filter_map(spot => read_cell(triangle, spot, :week, blamed))
+  prove every reading in readings { reading.is_true(triangle, :week, blamed) }
+  by_week(readings.filter(is_stray))
+}
+
+fn by_week(cells: [Reading]) -> List<Evidence> {
+  claim every week in result {
+    week.line.axis == :week and every reading in week.readings {
+      cells.has(reading) and reading.spot.cohort + reading.spot.age == week.line.index
+    }
+  }
+
+  cells
     .group_by(reading => reading.spot.week())
     .map((index, readings) => Evidence { line: Line { axis: :week, index }, readings })
     .sorted_by(stray => stray.line.index)
 }
 
 fn is_stray(reading: Reading) -> Bool {
+  claim if result { 4 * reading.actual.returned <= 3 * reading.usual.returned }
+
   depth = cell_depth + edge_allowance(reading.spot.line(:cohort))
   is_deep = 100 * reading.actual.returned <= (100 - depth) * reading.usual.returned
   is_deep and reading.usual.errors_above(reading.actual) >= cell_errors

@@ -1,5 +1,5 @@
 // Whether a cell, or a line of cells, is lower than the cells round it.
-import ./grid { Axis, Line, Spot }
+import ./grid { Axis, Line, Spot, lies_on }
 import ./tally { Tally, pool }
 import ./triangle { Triangle }
 import ./usual { neighbor, side_of, usual_count }
@@ -73,11 +73,23 @@ pub fn gather(triangle: Triangle, line: Line, ignored: [Line]) -> Evidence {
   }
 
   claim if line.axis != :cohort { are_different_cohorts(result.readings) }
+  claim result.is_whole(triangle, ignored)
 
   var readings = List<Reading>()
   for position in 0..triangle.weeks() {
-    invariant if line.axis != :cohort {
-      are_different_cohorts(readings) and every seen in readings { seen.spot.cohort < position }
+    invariant every seen in readings { position_on(line, seen.spot) < position }
+    invariant every later in 0..readings.size {
+      every earlier in 0..later {
+        position_on(line, readings[earlier].spot) < position_on(line, readings[later].spot)
+      }
+    }
+
+    invariant every spot: Spot {
+      if lies_on(spot.cohort, spot.age, line)
+          and position_on(line, spot) < position
+          and usual_count(triangle, spot, line.axis, ignored) is not none {
+        any reading in readings { reading.spot == spot }
+      }
     }
 
     if read_cell(triangle, line.spot_at(position), line.axis, ignored) is some(reading) {
@@ -88,15 +100,57 @@ pub fn gather(triangle: Triangle, line: Line, ignored: [Line]) -> Evidence {
   Evidence { line, readings }
 }
 
+spec fn position_on(line: Line, spot: Spot) -> Int {
+  if line.axis == :cohort { spot.age } else { spot.cohort }
+}
+
+// Every cell of the line that can be compared is here just once, whether it's low or healthy.
+pub spec fn Evidence.is_whole(self, triangle: Triangle, ignored: [Line]) -> Bool {
+  @is_true(triangle, ignored)
+    and (every spot: Spot {
+      if lies_on(spot.cohort, spot.age, @line)
+          and usual_count(triangle, spot, @line.axis, ignored) is not none {
+        any reading in @readings { reading.spot == spot }
+      }
+    })
+    and every later in 0..@readings.size {
+      every earlier in 0..later { @readings[earlier].spot != @readings[later].spot }
+    }
+}
+
+pub spec fn Evidence.is_true(self, triangle: Triangle, ignored: [Line]) -> Bool {
+  every reading in @readings {
+    lies_on(reading.spot.cohort, reading.spot.age, @line)
+      and reading.is_true(triangle, @line.axis, ignored)
+  }
+}
+
+// It's a finished cell, with its real counts and its usual count.
+pub spec fn Reading.is_true(self, triangle: Triangle, axis: Axis, ignored: [Line]) -> Bool {
+  triangle.cell(@spot.cohort, @spot.age) == @actual
+    and usual_count(triangle, @spot, axis, ignored) == @usual.returned
+    and @usual.people == @actual.people
+}
+
 pub spec fn are_different_cohorts(readings: [Reading]) -> Bool {
   every later in 0..readings.size {
     every earlier in 0..later { readings[earlier].spot.cohort != readings[later].spot.cohort }
   }
 }
 
-pub fn Evidence.actual(self) -> Tally { pool(@readings.map(reading => reading.actual)) }
+pub fn Evidence.actual(self) -> Tally {
+  claim result.returned == @readings.sum(reading => reading.actual.returned)
+  claim result.people == @readings.sum(reading => reading.actual.people)
 
-pub fn Evidence.usual(self) -> Tally { pool(@readings.map(reading => reading.usual)) }
+  pool(@readings.map(reading => reading.actual))
+}
+
+pub fn Evidence.usual(self) -> Tally {
+  claim result.returned == @readings.sum(reading => reading.usual.returned)
+  claim result.people == @readings.sum(reading => reading.usual.people)
+
+  pool(@readings.map(reading => reading.usual))
+}
 
 pub fn Evidence.low_count(self) -> Int { @readings.count(reading => reading.is_low()) }
 
