@@ -5,6 +5,16 @@ pub data Spot { cohort: Int, age: Int }
 
 pub fn Spot.week(self) -> Int { @cohort + @age }
 
+// A row at a time from the oldest cohort, and so with no spot twice.
+pub spec fn are_in_order(spots: [Spot]) -> Bool {
+  every later in 0..spots.size {
+    every earlier in 0..later {
+      spots[earlier].cohort < spots[later].cohort
+        or (spots[earlier].cohort == spots[later].cohort and spots[earlier].age < spots[later].age)
+    }
+  }
+}
+
 // A cohort is a row, an age is a column, and a calendar week is a diagonal.
 pub type Axis = cohort | age | week
 

@@ -1,12 +1,23 @@
 // The rows, columns and diagonals that the analyst has chosen.
-import ./grid { Axis, Line, Spot }
+import ./grid { Axis, Line, Spot, lies_on }
 
 pub data Selection { lines: List<Line> = [] }
 
 // Lines of one kind add up, and lines of different kinds narrow each other. So two rows and a
 // column are two cells, and no lines at all are the whole triangle.
 pub fn Selection.covers(self, spot: Spot) -> Bool {
+  claim result == @takes_in(spot)
+
   Axis.all.all(axis => not @uses(axis) or @lines.has(spot.line(axis)))
+}
+
+// For each kind of line that's chosen, the spot is on one of that kind.
+pub spec fn Selection.takes_in(self, spot: Spot) -> Bool {
+  every chosen in @lines {
+    any line in @lines {
+      line.axis == chosen.axis and lies_on(spot.cohort, spot.age, line)
+    }
+  }
 }
 
 pub fn Selection.uses(self, axis: Axis) -> Bool { @lines.any(line => line.axis == axis) }

@@ -1,8 +1,8 @@
 // The figures that the charts show for a selection.
-import ./grid { Spot }
+import ./grid { Spot, are_in_order }
 import ./selection { Selection }
 import ./tally { Tally, pool }
-import ./triangle { Triangle }
+import ./triangle { Triangle, is_finished }
 
 pub data Summary {
   // The finished cells that are selected.
@@ -20,6 +20,12 @@ pub data Summary {
 pub data Point { key age: Int, tally: Tally }
 
 pub fn Summary.new(triangle: Triangle, selection: Selection) -> Summary {
+  // It adds up every finished cell that's selected, once each, and no others.
+  claim every spot: Spot {
+    result.spots.has(spot) == (is_finished(spot, triangle.days) and selection.takes_in(spot))
+  }
+
+  claim are_in_order(result.spots)
   claim result.tally == triangle.combined(result.spots)
 
   spots = triangle.spots().filter(spot => selection.covers(spot))

@@ -20,6 +20,11 @@ pub fn pool(tallies: [Tally]) -> Tally {
 pub fn Tally.percent(self) -> F64? {
   claim (result is none) == (@people == 0)
 
+  // It's the returns out of the people, to within a billionth of a point.
+  claim if result is some(percent) {
+    (percent - 100.0 * (F64(@returned) / F64(@people))).abs() <= 1e-9
+  }
+
   if @people == 0 { return none }
   100.0 * F64(@returned) / F64(@people)
 }

@@ -1,6 +1,6 @@
 // The counts of who came back. A Triangle has no place for a week that hasn't finished, and every
 // rate on the page is read from one.
-import ./grid { Line, Spot }
+import ./grid { Line, Spot, are_in_order }
 import ./people { Cohort, Returning, is_return }
 import ./tally { Tally, pool }
 
@@ -60,9 +60,27 @@ pub spec fn Triangle.cell(self, cohort: Int, age: Int) -> Tally? {
 
 // Every finished spot, a row at a time.
 pub fn Triangle.spots(self) -> List<Spot> {
+  claim every spot in result { is_finished(spot, @days) }
+  claim every spot: Spot {
+    if is_finished(spot, @days) { result.has(spot) }
+  }
+
+  claim are_in_order(result)
+
   var spots = List<Spot>()
   for cohort, row in @rows {
-    for age in 1..=row.size { spots.push(Spot { cohort, age }) }
+    invariant every spot: Spot {
+      if is_finished(spot, @days) and spot.cohort < cohort { spots.has(spot) }
+    }
+
+    for age in 1..row.size + 1 {
+      invariant every spot: Spot {
+        is_done = spot.cohort < cohort or (spot.cohort == cohort and spot.age < age)
+        if is_finished(spot, @days) and is_done { spots.has(spot) }
+      }
+
+      spots.push(Spot { cohort, age })
+    }
   }
 
   spots
@@ -78,7 +96,17 @@ pub fn Triangle.combined(self, spots: [Spot]) -> Tally {
 
 // The combined rate of every cohort that has finished this age.
 pub fn Triangle.at_age(self, age: Int) -> Tally {
+  claim result.returned == @returned_at_age(age) and result.people == @people_at_age(age)
+
   @combined(List.filled_by(@weeks(), cohort => Spot { cohort, age }))
+}
+
+pub spec fn Triangle.returned_at_age(self, age: Int) -> Int {
+  range_list(0, @days / 7).sum(cohort => @cell(cohort, age)?.returned else 0)
+}
+
+pub spec fn Triangle.people_at_age(self, age: Int) -> Int {
+  range_list(0, @days / 7).sum(cohort => @cell(cohort, age)?.people else 0)
 }
 
 // Taking in a week that hasn't finished never moves an average.
