@@ -1,7 +1,7 @@
 // The figures that the charts show for a selection.
 import ./grid { Spot, are_in_order }
 import ./selection { Selection }
-import ./tally { Tally, pool }
+import ./tally { Tally, nearest_whole, pool }
 import ./triangle { Triangle, is_finished }
 
 pub data Summary {
@@ -28,6 +28,13 @@ pub fn Summary.new(triangle: Triangle, selection: Selection) -> Summary {
   claim are_in_order(result.spots)
   claim result.tally == triangle.combined(result.spots)
 
+  claim is_curve_of(result.curve, triangle, result.spots)
+  claim result.headcount == people_in(triangle, result.spots)
+
+  // The benchmark has the curve's people at each age, returning at the rate of all cohorts.
+  claim result.benchmark.people == result.curve.sum(point => point.tally.people)
+  claim result.benchmark.returned == result.curve.sum(point => expected_returns(triangle, point))
+
   spots = triangle.spots().filter(spot => selection.covers(spot))
   curve = curve_of(triangle, spots)
   Summary {
@@ -40,14 +47,83 @@ pub fn Summary.new(triangle: Triangle, selection: Selection) -> Summary {
 }
 
 fn curve_of(triangle: Triangle, spots: [Spot]) -> List<Point> {
-  spots
+  claim is_curve_of(result, triangle, spots)
+
+  points = spots
     .group_by(spot => spot.age)
     .map((age, column) => Point { age, tally: triangle.combined(column) })
-    .filter(point => point.tally.people > 0)
-    .sorted_by(point => point.age)
+  prove every point in points { adds_up_its_age(point, triangle, spots) }
+  prove every spot in spots {
+    any point in points { point.age == spot.age }
+  }
+
+  prove every later in 0..points.size {
+    every earlier in 0..later { points[earlier].age != points[later].age }
+  }
+
+  prove every point in points {
+    every spot in spots {
+      if spot.age == point.age { point.tally.people >= (triangle.at(spot)?.people else 0) }
+    }
+  }
+
+  curve = points.filter(point => point.tally.people > 0).sorted_by(point => point.age)
+  prove every index in 1..curve.size { curve[index - 1].age < curve[index].age }
+  prove every point in curve {
+    point.tally.people > 0 and adds_up_its_age(point, triangle, spots)
+  }
+
+  prove every point in points {
+    if point.tally.people > 0 { curve.has(point) }
+  }
+
+  curve
 }
 
 fn headcount(triangle: Triangle, spots: [Spot]) -> Int {
-  one_of_each_cohort = spots.group_by(spot => spot.cohort).map((_, row) => row[0])
-  triangle.combined(one_of_each_cohort).people
+  claim result == people_in(triangle, spots)
+
+  var people = 0
+  for cohort in 0..triangle.weeks() {
+    first = triangle.at(Spot { cohort, age: 1 }) else continue
+    if spots.any(spot => spot.cohort == cohort) { people += first.people }
+  }
+
+  people
+}
+
+// There's one point, in order, for each age at which the spots have anybody, and it adds them up.
+pub spec fn is_curve_of(curve: [Point], triangle: Triangle, spots: [Spot]) -> Bool {
+  (every index in 1..curve.size { curve[index - 1].age < curve[index].age })
+    and (every point in curve {
+      point.tally.people > 0 and adds_up_its_age(point, triangle, spots)
+    })
+    and every spot in spots {
+      if (triangle.cell(spot.cohort, spot.age)?.people else 0) > 0 {
+        any point in curve { point.age == spot.age }
+      }
+    }
+}
+
+spec fn adds_up_its_age(point: Point, triangle: Triangle, spots: [Spot]) -> Bool {
+  column = spots.filter(spot => spot.age == point.age)
+  point.tally.returned == column.sum(spot => triangle.at(spot)?.returned else 0)
+    and point.tally.people == column.sum(spot => triangle.at(spot)?.people else 0)
+}
+
+// Each cohort that has any of the spots counts once.
+pub spec fn people_in(triangle: Triangle, spots: [Spot]) -> Int {
+  range_list(0, triangle.days / 7).sum(cohort => {
+    if spots.any(spot => spot.cohort == cohort) {
+      triangle.cell(cohort, 1)?.people else 0
+    } else {
+      0
+    }
+  })
+}
+
+pub spec fn expected_returns(triangle: Triangle, point: Point) -> Int {
+  everyone = triangle.people_at_age(point.age)
+  if everyone <= 0 { return 0 }
+  nearest_whole(triangle.returned_at_age(point.age) * point.tally.people, everyone)
 }

@@ -29,3 +29,17 @@ test "a selection of unfinished cells has no rate" {
   unfinished = summary_of([each(week(4), cohort(3), age(4))])
   expect unfinished.tally.percent() is none and unfinished.curve == [] and unfinished.headcount == 0
 }
+
+test "a diagonal counts each of its cohorts once, and its curve runs from young to old" {
+  diagonals = summary_of([week(2), week(3)])
+  expect diagonals.headcount == 200 and diagonals.tally == Tally { returned: 71, people: 300 }
+  expect diagonals.curve.map(point => (point.age, point.tally.returned))
+    == [(1, 51), (2, 15), (3, 5)]
+}
+
+test "an age that only an empty cohort has finished has no point, and not a point at zero" {
+  cohorts = [cohort_of(0, []), cohort_of(10, [4]), cohort_of(10, [])]
+  all = Summary(Triangle(cohorts, :opened, 21), Selection {})
+  expect all.curve.map(point => point.age) == [1] and all.headcount == 10
+  expect all.benchmark == Tally { returned: 4, people: 10 }
+}

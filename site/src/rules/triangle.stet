@@ -16,6 +16,10 @@ pub fn is_finished(spot: Spot, days: Size) -> Bool {
 pub type Triangle { pub readonly days: Size, rows: List<List<Tally>> }
   claim @rows.size == @days / 7
   claim every cohort, row in @rows { row.size == @rows.size - 1 - cohort }
+  // Every cell of a row is out of the same people.
+  claim every row in @rows {
+    every tally in row { tally.people == row[0].people }
+  }
 
 // Counts the activity as it stood after `days` whole days.
 pub fn Triangle.new(cohorts: [Cohort], returning: Returning, days: Size) -> Triangle {
