@@ -54,12 +54,32 @@ pub proof fn below_the_nearest_is_below(whole: Int, numerator: Int, denominator:
 // How many standard errors this rate is above the other, by the usual test of two proportions.
 // Chance alone seldom gives more than two or three.
 pub fn Tally.errors_above(self, other: Tally) -> F64 {
+  claim if result > 0.0 { @is_above(other) }
+  claim if result < 0.0 { other.is_above(self) }
+
   both = pool([self, other])
   if @people == 0 or other.people == 0 or both.returned is 0 or both.returned == both.people {
     return 0.0
   }
 
-  share = F64(both.returned) / F64(both.people)
-  variance = share * (1.0 - share) * (1.0 / F64(@people) + 1.0 / F64(other.people))
+  (share, rest) =
+    (fraction(both.returned, both.people), fraction(both.people - both.returned, both.people))
+  variance = share * rest * (fraction(1, @people) + fraction(1, other.people))
+  prove variance > 0.0
   (F64(@returned) / F64(@people) - F64(other.returned) / F64(other.people)) / variance.sqrt()
+}
+
+// Rounding never takes this to zero, so a variance that's made of these can be divided by.
+fn fraction(part: Int, whole: Int) -> F64 {
+  require 1 <= part <= whole
+  claim 1e-19 <= result <= 1.001
+
+  F64(part) / F64(whole)
+}
+
+// Both have a rate, and this one's is the higher.
+pub spec fn Tally.is_above(self, other: Tally) -> Bool {
+  @people > 0
+    and other.people > 0
+    and F64(@returned) / F64(@people) > F64(other.returned) / F64(other.people)
 }

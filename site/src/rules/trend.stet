@@ -1,6 +1,6 @@
 // Whether newer users stay longer. Cohorts are only ever compared at the same age.
 import ./dips { Findings }
-import ./grid { Spot }
+import ./grid { Spot, are_in_order, lies_on }
 import ./tally { Tally }
 import ./triangle { Triangle, is_finished }
 
@@ -19,9 +19,30 @@ pub fn Trend.new(triangle: Triangle, age: Int, findings: Findings) -> Trend {
   claim result.older.tally == triangle.combined(result.older.spots)
   claim result.newer.tally == triangle.combined(result.newer.spots)
 
-  spots = List
-    .filled_by(triangle.weeks(), cohort => Spot { cohort, age })
-    .filter(spot => is_finished(spot, triangle.days) and not is_set_aside(spot, findings))
+  // Every older cohort joined before every newer one, and no cohort counts twice.
+  claim every older in result.older.spots {
+    every newer in result.newer.spots { older.cohort < newer.cohort }
+  }
+
+  claim are_in_order(result.older.spots) and are_in_order(result.newer.spots)
+
+  // They really are halves, and an odd cohort goes to the newer one.
+  claim 0 <= result.newer.spots.size - result.older.spots.size <= 1
+
+  // Between them they have every cohort that has finished the age, but for those in a dip.
+  claim result.age == age
+  claim every spot: Spot {
+    (result.older.spots.has(spot) or result.newer.spots.has(spot))
+      == (spot.age == age and is_finished(spot, triangle.days) and not is_left_out(spot, findings))
+  }
+
+  column = List.filled_by(triangle.weeks(), cohort => Spot { cohort, age })
+  prove every spot: Spot {
+    if spot.age == age and is_finished(spot, triangle.days) { column[spot.cohort] == spot }
+  }
+
+  spots =
+    column.filter(spot => is_finished(spot, triangle.days) and not is_set_aside(spot, findings))
   middle = spots.size / 2
   Trend { age, older: half(triangle, spots[..middle]), newer: half(triangle, spots[middle..]) }
 }
@@ -29,8 +50,20 @@ pub fn Trend.new(triangle: Triangle, age: Int, findings: Findings) -> Trend {
 // One outage or one bad campaign would tilt the half that it fell in, so its cells are left out.
 // A dip at some age stays in, because every cohort goes through it.
 fn is_set_aside(spot: Spot, findings: Findings) -> Bool {
+  claim result == is_left_out(spot, findings)
+
   findings.dips.any(dip => dip.line.axis != :age and dip.line.has(spot))
     or findings.strays.any(stray => stray.readings.any(reading => reading.spot == spot))
+}
+
+// It's in a blamed cohort or a blamed calendar week, or is a dip that wasn't attributed.
+pub spec fn is_left_out(spot: Spot, findings: Findings) -> Bool {
+  (any dip in findings.dips {
+    dip.line.axis is :cohort | :week and lies_on(spot.cohort, spot.age, dip.line)
+  })
+    or any stray in findings.strays {
+      any reading in stray.readings { reading.spot == spot }
+    }
 }
 
 fn half(triangle: Triangle, spots: [Spot]) -> Half {
@@ -38,6 +71,16 @@ fn half(triangle: Triangle, spots: [Spot]) -> Half {
 }
 
 pub fn Trend.answer(self) -> Answer {
+  claim (result == :too_early) == (@older.spots.size < 2)
+  claim if result != :too_early {
+    (result == :longer) == (@newer.tally.errors_above(@older.tally) >= 3.0)
+      and (result == :shorter) == (@newer.tally.errors_above(@older.tally) <= -3.0)
+  }
+
+  // The answer never points against the two rates that are shown beside it.
+  claim if result == :longer { @newer.tally.is_above(@older.tally) }
+  claim if result == :shorter { @older.tally.is_above(@newer.tally) }
+
   if @older.spots.size < fewest_in_a_half { return :too_early }
   errors = @newer.tally.errors_above(@older.tally)
   if errors >= clear_errors { return :longer }

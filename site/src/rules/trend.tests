@@ -1,5 +1,5 @@
 import ./dips { diagnose }
-import ./fixtures { triangle_of }
+import ./fixtures { cohort_of, triangle_of }
 
 const nothing = Findings { dips: [], strays: [] }
 
@@ -41,4 +41,11 @@ test "a bad week, a bad cohort or a stray cell doesn't tilt the answer" {
 test "cohorts are still compared at an age that has a dip" {
   triangle = triangle_of(10, 200, spot => if spot.age == 4 { 40 } else { 100 })
   expect Trend(triangle, 4, diagnose(triangle)).older.tally == Tally { returned: 120, people: 600 }
+}
+
+test "a half with nobody in it isn't taken for one where nobody returned" {
+  (empty, loyal) = (cohort_of(0, []), cohort_of(500, [500]))
+  for cohorts in [[empty, empty, loyal, loyal, loyal], [loyal, loyal, empty, empty, empty]] {
+    expect Trend(Triangle(cohorts, :opened, 35), 1, nothing).answer() == :no_clear_change
+  }
 }
