@@ -1,6 +1,6 @@
 // Decides whether each dip follows a cohort, an age or a calendar week.
 import ./evidence { Evidence, Reading, are_different_cohorts, gather, read_cell }
-import ./grid { Axis, Line }
+import ./grid { Axis, Line, lies_on, lies_on_any }
 import ./triangle { Triangle }
 
 // The fewest low cells that a line needs. On a diagonal, each is a different cohort.
@@ -66,6 +66,7 @@ pub fn diagnose(triangle: Triangle) -> Findings {
   }
 
   dips = confirm(triangle, find_suspects(triangle))
+  proof dips_share_no_cell(dips, triangle)
   Findings { dips, strays: find_strays(triangle, dips.map(dip => dip.line)) }
 }
 
@@ -108,20 +109,52 @@ fn find_suspects(triangle: Triangle) -> List<Line> {
   lines.filter(line => suspects.has(line))
 }
 
-// Keeps the suspects that are still dips without any of the others' cells. One that's cleared gives
-// its cells back, so the rest are then judged again.
+// Keeps the suspects that are still dips without any of the others' cells.
 fn confirm(triangle: Triangle, suspects: [Line]) -> List<Evidence> {
-  claim every dip in result {
-    is_wide_and_deep(dip)
-      and dip.is_whole(triangle, result.map(other => other.line).filter(line => line != dip.line))
+  claim are_judged_apart(result, triangle) and every dip in result { is_wide_and_deep(dip) }
+
+  // One that's cleared gives its cells back, so the rest are then judged again.
+  var dips = gather_apart(triangle, suspects)
+  while not dips.all(is_dip) {
+    invariant are_judged_apart(dips, triangle)
+
+    dips = gather_apart(triangle, dips.filter(is_dip).map(dip => dip.line))
   }
 
-  var lines: List<Line> = suspects
-  loop {
-    gathered = lines.map(line => gather(triangle, line, lines.filter(other => other != line)))
-    prove gathered.map(dip => dip.line) == lines
-    if gathered.all(is_dip) { return gathered }
-    lines = gathered.filter(is_dip).map(dip => dip.line)
+  if not dips.is_empty() { return dips }
+
+  // Suspects can all clear each other, though one is a dip by itself. Then the strongest stands.
+  alone = suspects.map(line => gather(triangle, line, [])).filter(is_dip)
+  strongest = alone.max_by(dip => dip.strength()) else return []
+  [strongest]
+}
+
+fn gather_apart(triangle: Triangle, lines: [Line]) -> List<Evidence> {
+  claim are_judged_apart(result, triangle)
+
+  gathered = lines.map(line => gather(triangle, line, lines.filter(other => other != line)))
+  prove gathered.map(dip => dip.line) == lines
+  gathered
+}
+
+spec fn are_judged_apart(dips: [Evidence], triangle: Triangle) -> Bool {
+  every dip in dips {
+    dip.is_whole(triangle, dips.map(other => other.line).filter(line => line != dip.line))
+  }
+}
+
+proof fn dips_share_no_cell(dips: [Evidence], triangle: Triangle) {
+  require are_judged_apart(dips, triangle)
+  claim every dip in dips {
+    every other in dips {
+      other.line == dip.line or every reading in dip.readings {
+        not lies_on(reading.spot.cohort, reading.spot.age, other.line)
+      }
+    }
+  } by {
+    spec ignored = dips.map(one => one.line).filter(line => line != dip.line)
+    prove every one in dips { one.line == dip.line or ignored.has(one.line) }
+    prove every seen in dip.readings { not lies_on_any(seen.spot.cohort, seen.spot.age, ignored) }
   }
 }
 

@@ -1,4 +1,4 @@
-import ./fixtures { age, cohort, triangle_of, week }
+import ./fixtures { age, cohort, cohort_of, triangle_of, week }
 import ./grid { Spot }
 
 // Twelve weeks of a falling curve, in which the chosen cells keep only `percent` of their returns.
@@ -76,4 +76,95 @@ test "the foot of a steady rise isn't a dip" {
 
 test "the first cohort's cells aren't strays, even on a steep rise" {
   expect diagnose(triangle_of(10, 1000, spot => 200 + 50 * spot.cohort)).strays == []
+}
+
+// Twelve weeks in which half of each cohort returns, but only `returned` people in the chosen
+// cells.
+fn level_but_for(is_hit: fn(Spot) -> Bool, returned: Int, size: Int) -> Findings {
+  diagnose(triangle_of(12, size, spot => if is_hit(spot) { returned } else { size / 2 }))
+}
+
+fn blames_line(line: Line, returned: Int, size: Int) -> Bool {
+  blamed(level_but_for(spot => line.has(spot), returned, size)).has(line)
+}
+
+test blames_line {
+  // 15% short, or 35% for the first cohort.
+  week(9), 850, 2000   => true
+  week(9), 851, 2000   => false
+  cohort(1), 850, 2000 => true
+  cohort(0), 650, 2000 => true
+  cohort(0), 651, 2000 => false
+
+  // 40% is three standard errors below 50% among 446 people. A cohort's people count only once.
+  week(9), 20, 50      => true
+  week(4), 44, 110     => false
+  age(2), 20, 50       => true
+  age(7), 44, 110      => false
+  cohort(4), 180, 450  => true
+  cohort(4), 176, 440  => false
+}
+
+fn reports_stray(cohort: Int, returned: Int, size: Int) -> Bool {
+  hit = Spot { cohort, age: 3 }
+  strays = level_but_for(spot => spot == hit, returned, size).strays
+  strays.any(stray => stray.readings.any(reading => reading.spot == hit))
+}
+
+test reports_stray {
+  // 25% short, or 45% in the first cohort.
+  1, 750, 2000 => true
+  1, 751, 2000 => false
+  0, 550, 2000 => true
+  0, 551, 2000 => false
+
+  // 30% is 3.5 standard errors below 50% among 147 people.
+  4, 45, 150   => true
+  4, 42, 140   => false
+}
+
+test "strays are listed by calendar week, from the earliest" {
+  findings = level_but_for(spot => (spot.cohort, spot.age) is (1, 8) | (3, 2) | (5, 4), 0, 300)
+  expect findings.strays.map(stray => (stray.line, stray.readings.size))
+    == [(week(5), 1), (week(9), 2)]
+}
+
+// The three cells of week 3 are low, and so are some more cohorts at age 2, which crosses it.
+fn blamed_at_crossing(in_week: Int, at_age: Int, cohorts: [Int]) -> List<Line> {
+  blamed(diagnose(triangle_of(12, 1000, spot => {
+    if spot.week() == 3 { return in_week }
+    if spot.age == 2 and cohorts.has(spot.cohort) { at_age } else { 500 }
+  })))
+}
+
+test "a week isn't cleared for losing a cell to an age that's then cleared too" {
+  expect blamed_at_crossing(0, 300, [3, 5, 6, 8]) == [week(3)]
+}
+
+test "a week of three cohorts isn't blamed if one of them is in a bad age" {
+  expect blamed_at_crossing(350, 0, [3, 5, 6, 8]) == [age(2)]
+}
+
+test "of two lines that both need the cell where they cross, the stronger is blamed" {
+  for (in_week, in_cohort, stronger) in [(0, 400, week(9)), (300, 0, cohort(8))] {
+    triangle = triangle_of(12, 1000, spot => {
+      if spot.cohort == 8 { return in_cohort }
+      if spot.week() == 9 and spot.cohort <= 3 { in_week } else { 500 }
+    })
+
+    expect blamed(diagnose(triangle)) == [stronger]
+  }
+}
+
+test "no two cohorts get a week blamed, however large they are and however far they fall" {
+  newer = each(1..7)
+  older = each(0..newer)
+  for bad_week in newer + 1..8 {
+    cohorts = List.filled_by(8, index => {
+      if index != older and index != newer { return cohort_of(20, [10; 7]) }
+      cohort_of(1000, List.filled_by(7, at => if index + at + 1 == bad_week { 0 } else { 500 }))
+    })
+
+    expect diagnose(Triangle(cohorts, :opened, 56)).dips == []
+  }
 }

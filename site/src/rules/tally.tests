@@ -24,3 +24,10 @@ test "a gap between two rates is measured in standard errors" {
   expect high.errors_above(pool([])) == 0.0
   expect Tally { returned: 0, people: 9 }.errors_above(Tally { returned: 0, people: 5 }) == 0.0
 }
+
+test "the smaller group limits how sure a gap is" {
+  // Half of all 500 returned, so the standard error is the root of 0.25 / 100 + 0.25 / 400.
+  (small, large) = (Tally { returned: 70, people: 100 }, Tally { returned: 180, people: 400 })
+  expect small.errors_above(large).is_near(4.472, 0.001)
+  expect large.errors_above(small).is_near(-4.472, 0.001)
+}

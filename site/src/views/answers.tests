@@ -83,4 +83,5 @@ test "a dip is set against the three cohorts on its lower side" {
 test "a week isn't blamed by leaving out cells that could be compared" {
   tab = open_tab("/?story=mystery&sample=3&start=browsed&returning=wrote&days=84")
   expect tab.is_visible("% returned: Only looked") and tab.count(css(".finding.axis-week")) == 0
+  expect tab.texts(css(".finding.axis-age strong")) == ["Week 7 after joining"]
 }
