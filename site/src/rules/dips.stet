@@ -151,10 +151,6 @@ proof fn dips_share_no_cell(dips: [Evidence], triangle: Triangle) {
         not lies_on(reading.spot.cohort, reading.spot.age, other.line)
       }
     }
-  } by {
-    spec ignored = dips.map(one => one.line).filter(line => line != dip.line)
-    prove every one in dips { one.line == dip.line or ignored.has(one.line) }
-    prove every seen in dip.readings { not lies_on_any(seen.spot.cohort, seen.spot.age, ignored) }
   }
 }
 

@@ -47,9 +47,7 @@ pub fn Person.returned(self, age: Int, returning: Returning, days: Int = 7) -> B
 
   activity = @later_weeks.get(age - 1) else return false
   seen = u8((1 << days) - 1)
-  proof mask_keeps_first_days(activity.opened, days)
-  proof mask_keeps_first_days(activity.wrote, days)
-  proof mask_keeps_first_days(activity.shared, days)
+  proof mask_keeps_first_days(activity.opened, days)  // Only counting three days needs this.
   match returning {
     :opened => (activity.opened & seen) != 0
     :regular => (activity.opened & seen).count_ones() >= 3

@@ -65,7 +65,7 @@ pub fn Tally.errors_above(self, other: Tally) -> F64 {
   (share, rest) =
     (fraction(both.returned, both.people), fraction(both.people - both.returned, both.people))
   variance = share * rest * (fraction(1, @people) + fraction(1, other.people))
-  prove variance > 0.0
+  prove variance > 0.0  // So dividing by its root keeps the gap's sign.
   (F64(@returned) / F64(@people) - F64(other.returned) / F64(other.people)) / variance.sqrt()
 }
 

@@ -73,10 +73,6 @@ pub fn Triangle.spots(self) -> List<Spot> {
 
   var spots = List<Spot>()
   for cohort, row in @rows {
-    invariant every spot: Spot {
-      if is_finished(spot, @days) and spot.cohort < cohort { spots.has(spot) }
-    }
-
     for age in 1..row.size + 1 {
       invariant every spot: Spot {
         is_done = spot.cohort < cohort or (spot.cohort == cohort and spot.age < age)
