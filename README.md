@@ -17,28 +17,68 @@ It's written in Stet, and has no server. Stet's pages are experimental, and this
 
 ## The rules, and what's proved
 
-The proofs cover calls that return. They don't rule out an overflow on absurdly large numbers.
+The proofs cover the functions in rules/, for calls that return. They don't rule out an overflow on absurdly large numbers. What a function requires of its arguments, such as a cohort for each finished week, is checked at run time wherever it isn't proved.
 
-**A week that hasn't finished never counts as zero or enters an average.** It's proved that a cell has counts exactly when all seven days of its week are over, that any other cell adds nothing to either side of a combined rate, and that a count of nobody has no rate. So if everyone came back in every finished week, no choice of cells shows anyone as lost. It's also proved that older and newer cohorts are compared on finished weeks of one age.
+### A week that hasn't finished never counts as zero or enters an average
 
-**Combined rates come from summed whole counts of people.** It's proved that a cell holds its cohort's size and the number of them who returned, and that combining cells adds up each of those. What counts as a return, which cells and people a selection takes in, and the last division are only tested.
+It's proved that:
 
-**A dip is attributed to a calendar week only when several cohorts show it together.** It's proved that a blamed week has at least three different cohorts that are each over a tenth below their usual count in that same finished week, and that they're most of the cohorts in its evidence. It's also proved that a cell on one blamed line is never evidence for another. Working out the usual count, gathering every cell that can be compared, and finding the dips that are really there are only tested.
+- A cell has counts exactly when all seven days of its week are over. Any other cell adds nothing to either side of a combined rate, and a count of nobody has no rate.
+- A return is read from that one week of the person's activity, under each of the four definitions.
+- Whoever joins or leaves in a week that hasn't finished, and whatever they do in it, the triangle is the same, for any group and definition. So is every rate, finding and answer that's made from it. A person has one plan for good, so changing plans isn't covered.
 
-Nothing about what's drawn is proved. Page tests read back the cells, rates, bars and lines, and compare them with a separate, plain count of the people. Other tests check that the analysis finds what each story planted and no more, on four samples of each.
+The counts "so far" for the week under way are only tested. So is that the rates, findings and answer stay put as the date moves through that week.
+
+### Combined rates come from summed whole counts of people
+
+It's proved that:
+
+- A group has exactly the people on its plan, with its kind of first week, or both. A cell holds its cohort's size and the number of them who returned, and combining cells adds up each of those.
+- A selection adds up each finished cell that it takes in, once, and no others. It takes in a cell that's on a chosen line of each kind that's chosen.
+- The "All cohorts" row adds up every cohort that has finished the age. The return curve adds up the selected cells at each age where they have anybody, and the headcount counts each of their cohorts once.
+- "All cohorts at the same ages" adds up what the curve's people would do at each age's overall rate, to the nearest person. A dip's two rates add up its cells' real counts and their usual ones.
+- A rate is the returns divided by the people, to within a billionth of a point.
+
+Rounding a rate for the screen is only tested. So are the two figures that views put together: "Share of people", and the rate shown when you point at a heading.
+
+### A dip is attributed to a calendar week only when several cohorts show it together
+
+It's proved that:
+
+- A blamed week has at least three different cohorts that are each over a tenth below their usual count in that same finished week. They're most of the cohorts that can be compared, and together all of those are at least 15% short. The same goes for the cells of a blamed cohort or age.
+- A blamed line's evidence has every cell that can be compared, once, whether it's low or healthy. A finished cell is left out only if it's on another blamed line, or lacks the neighbors to be judged by.
+- A cell's usual count is just what's described below, and the counts on the other blamed lines can't change it. A cell whose rate is as good as either side's is never low.
+- A dip that's not attributed is a finished cell on no blamed line, at least 25% short.
+
+It's not proved that a real dip is found: code that blamed nothing would meet these claims. Tests check each threshold from both sides, including the standard errors and the first cohort's allowance, and that the analysis finds what each story planted and no more, on four samples of each, counting everyone who opened the app.
+
+### Do newer users stay longer?
+
+It's proved that:
+
+- Every cohort in the older half joined before every one in the newer half, and none counts twice. The halves have equally many, or the newer has one more.
+- Between them they have every cohort that has finished the age, except where that cell is in a blamed cohort, a blamed week or an unattributed dip. Each half's rate adds up its cells.
+- It's too early exactly when the older half has fewer than two cohorts. Otherwise the answer is yes or no exactly when the gap comes to three standard errors. A yes always has the higher rate in the newer half, and a no the lower.
+
+The size of a standard error is only tested.
+
+### The page
+
+Nothing about what's drawn is proved, nor that the page hands your choices to these functions. Page tests read back the cells, rates, bars and lines, and compare them with a separate, plain count of the people.
 
 ## Where the brief was silent
 
 - Weeks run from Monday to Sunday. The week of joining has no return rate. A week under way shows its count so far, but never a rate.
 - A rate over several ages counts a person once for each week, which the page calls person-weeks. "Share of people" counts them once.
 - Selected lines of one kind add up, and lines of different kinds narrow each other.
-- A cell's usual count comes from the lower of its two sides: up to three cohorts each way at the same age or, when an age is being judged, the same cohort a week each way. It's rounded to whole people before it's added up, and so is "All cohorts at the same ages".
+- A cell's usual count comes from the lower of its two sides: up to three cohorts each way at the same age or, when an age is being judged, the same cohort a week each way. A side adds up its finished cells that aren't on another blamed line. A cell can be compared if either side has anybody, or for an age, if both do. The usual count is rounded to whole people before it's added up, and so is "All cohorts at the same ages".
 - A line is blamed when at least three of its cells, and most of those compared, are low, and together they're 15% and three standard errors short. Cells that are 25% and 3.5 standard errors short, but on no blamed line, are reported as not attributed. The first cohort has only one side, so it has to be 20 points further short.
-- So a dip has to stand out from its neighbors. A lasting drop at some age isn't called one, week 1 can't be blamed as an age, and a dip among few people may be missed.
+- A line that's suspected and then cleared gives its cells back, and the rest are judged again. If that clears them all, the strongest that's a dip by itself is blamed.
+- So a dip has to stand out from its neighbors. A lasting drop at some age isn't called one, week 1 can't be blamed as an age, and a dip among few people may be missed. Within one plan or kind of first week, a week is now and then blamed that the story didn't plant.
 - Newer users "stay longer" when the newer half of the cohorts is three standard errors above the older half at one age. Blamed cohorts, blamed weeks and unattributed dips are left out of that comparison.
 
 ## The code
 
-In site/src, rules/ has the counting, the analysis and the claims, and sample/ makes up the activity. Neither has vars or views. state/ holds the choices, and views/ draws them.
+In site/src, rules/ has the counting, the analysis and the claims, and sample/ makes up the activity. Neither has vars or views. Two files in rules/ are only for proofs: usual.stet defines a cell's usual count, and hindsight.stet states the first rule from end to end. state/ holds the choices and keeps the people private, and views/ draws the counts.
 
 The page uses Stet's look, icons, dialogs, tooltips and shortcuts, and extra/data_table for the list of counts. The triangle is a plain table: extra/data_table and its grid select whole records or rectangular blocks, and the triangle has ragged rows that are selected by column and diagonal too. The definitions of returning are a row of buttons and not widgets/tabs, because they change the whole page and not one panel.
