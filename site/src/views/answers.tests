@@ -85,3 +85,14 @@ test "a week isn't blamed by leaving out cells that could be compared" {
   expect tab.is_visible("% returned: Only looked") and tab.count(css(".finding.axis-week")) == 0
   expect tab.texts(css(".finding.axis-age strong")) == ["Week 7 after joining"]
 }
+
+// In each of these, most other cohorts are a little low by chance.
+test "a fall in one or two cohorts isn't blamed on their week" {
+  tab = open_tab(
+    each(
+      "/?story=false_alarm&sample=8&plan=free&returning=shared&days=84",  // Two got a bad build.
+      "/?story=mystery&sample=27&returning=regular&days=42",  // The newest cohort had a giveaway.
+    )
+  )
+  expect tab.texts(css(".findings .verdict")) == ["Dip not attributed"]
+}
