@@ -35,6 +35,11 @@ pub fn diagnose(triangle: Triangle) -> Findings {
     }
   }
 
+  // No two cohorts account for a blamed week: whichever are left out, the others are 15% short.
+  claim every dip in result.dips {
+    if dip.line.axis == :week { outlasts_any_two_cohorts(dip) }
+  }
+
   // Nothing is blamed on made-up counts, or on a week that hasn't finished.
   claim every dip in result.dips {
     every reading in dip.readings { triangle.at(reading.spot) == reading.actual }
@@ -75,6 +80,19 @@ pub spec fn is_wide_and_deep(dip: Evidence) -> Bool {
   actual = dip.readings.sum(reading => reading.actual.returned)
   usual = dip.readings.sum(reading => reading.usual.returned)
   low >= 3 and 2 * low > dip.readings.size and 100 * actual <= 85 * usual
+}
+
+pub spec fn outlasts_any_two_cohorts(dip: Evidence) -> Bool {
+  every one in dip.readings {
+    every other in dip.readings {
+      rest = dip.readings.filter(
+        reading => reading.spot.cohort != one.spot.cohort
+          and reading.spot.cohort != other.spot.cohort
+      )
+      100 * rest.sum(reading => reading.actual.returned)
+        <= 85 * rest.sum(reading => reading.usual.returned)
+    }
+  }
 }
 
 fn is_dip(evidence: Evidence) -> Bool {

@@ -168,3 +168,25 @@ test "no two cohorts get a week blamed, however large they are and however far t
     expect diagnose(Triangle(cohorts, :opened, 56)).dips == []
   }
 }
+
+test "two cohorts don't get a week blamed when each of the others is just one person short" {
+  (newer, usual) = (each(1..7), each(2, 5, 9))
+  older = each(0..newer)
+  for bad_week in newer + 1..8 {
+    cohorts = List.filled_by(8, index => {
+      (size, healthy, hit) = if index == older or index == newer {
+        (400, 20 * usual, 0)
+      } else {
+        (20, usual, usual - 1)
+      }
+
+      cohort_of(size, List.filled_by(7, at => if index + at + 1 == bad_week {
+        hit
+      } else {
+        healthy
+      }))
+    })
+
+    expect diagnose(Triangle(cohorts, :opened, 56)).dips == []
+  }
+}
