@@ -46,6 +46,7 @@ Rounding a rate for the screen is only tested. So are the two figures that views
 It's proved that:
 
 - A blamed week has at least three different cohorts that are each over a tenth below their usual count in that same finished week. They're most of the cohorts that can be compared, and together all of those are at least 15% short. The same goes for the cells of a blamed cohort or age.
+- No two cohorts account for a blamed week: whichever two are left out, the others are still 15% short together.
 - A blamed line's evidence has every cell that can be compared, once, whether it's low or healthy. A finished cell is left out only if it's on another blamed line, or lacks the neighbors to be judged by.
 - A cell's usual count is just what's described below, and the counts on the other blamed lines can't change it. A cell whose rate is as good as either side's is never low.
 - A dip that's not attributed is a finished cell on no blamed line, at least 25% short.
@@ -73,6 +74,7 @@ Nothing about what's drawn is proved, nor that the page hands your choices to th
 - Selected lines of one kind add up, and lines of different kinds narrow each other.
 - A cell's usual count comes from the lower of its two sides: up to three cohorts each way at the same age or, when an age is being judged, the same cohort a week each way. A side adds up its finished cells that aren't on another blamed line. A cell can be compared if either side has anybody, or for an age, if both do. The usual count is rounded to whole people before it's added up, and so is "All cohorts at the same ages".
 - A line is blamed when at least three of its cells, and most of those compared, are low, and together they're 15% and three standard errors short. Cells that are 25% and 3.5 standard errors short, but on no blamed line, are reported as not attributed. The first cohort has only one side, so it has to be 20 points further short.
+- A calendar week also has to be 15% and 1.5 standard errors short without any two of its cohorts.
 - A line that's suspected and then cleared gives its cells back, and the rest are judged again. If that clears them all, the strongest that's a dip by itself is blamed.
 - So a dip has to stand out from its neighbors. A lasting drop at some age isn't called one, week 1 can't be blamed as an age, and a dip among few people may be missed. Within one plan or kind of first week, a week is now and then blamed that the story didn't plant.
 - Newer users "stay longer" when the newer half of the cohorts is three standard errors above the older half at one age. Blamed cohorts, blamed weeks and unattributed dips are left out of that comparison.

@@ -11,6 +11,9 @@ pub const several = 3
 const line_errors = 3.0
 const cell_errors = 3.5
 
+// A week without two of its cohorts needs fewer, since the rest only have to bear those two out.
+const rest_errors = 1.5
+
 // What percent of the usual returns have to be missing.
 pub const line_depth = 15
 const cell_depth = 25
@@ -95,17 +98,44 @@ pub spec fn outlasts_any_two_cohorts(dip: Evidence) -> Bool {
   }
 }
 
+spec fn can_be_blamed(dip: Evidence) -> Bool {
+  is_wide_and_deep(dip) and (dip.line.axis != :week or outlasts_any_two_cohorts(dip))
+}
+
 fn is_dip(evidence: Evidence) -> Bool {
-  claim if result { is_wide_and_deep(evidence) }
+  claim if result { can_be_blamed(evidence) }
 
   low = evidence.low_count()
   is_widespread = low >= several and 2 * low > evidence.readings.size
+  is_widespread
+    and falls_short(evidence, line_errors)
+    and (evidence.line.axis != :week or falls_short_without_any_two(evidence))
+}
+
+// Cohorts are often a little low by chance, so counting those doesn't show that they fell together.
+fn falls_short_without_any_two(week: Evidence) -> Bool {
+  claim if result { outlasts_any_two_cohorts(week) }
+
+  for one in week.readings {
+    for other in week.readings {
+      rest = week.readings.filter(
+        reading => reading.spot.cohort != one.spot.cohort
+          and reading.spot.cohort != other.spot.cohort
+      )
+      if not falls_short(Evidence { line: week.line, readings: rest }, rest_errors) { return false }
+    }
+  }
+
+  true
+}
+
+fn falls_short(evidence: Evidence, errors: F64) -> Bool {
   depth = line_depth + edge_allowance(evidence.line)
   is_deep = 100 * evidence.missing() >= depth * evidence.usual().returned
 
   // A cohort's cells are the same people again and again, so they're only worth one cell.
   repeats = if evidence.line.axis == :cohort { evidence.readings.size } else { 1 }
-  is_widespread and is_deep and evidence.strength() >= line_errors * F64(repeats).sqrt()
+  is_deep and evidence.strength() >= errors * F64(repeats).sqrt()
 }
 
 // The first cohort has neighbors on one side only, so at the foot of a steady rise it looks low.
@@ -129,7 +159,7 @@ fn find_suspects(triangle: Triangle) -> List<Line> {
 
 // Keeps the suspects that are still dips without any of the others' cells.
 fn confirm(triangle: Triangle, suspects: [Line]) -> List<Evidence> {
-  claim are_judged_apart(result, triangle) and every dip in result { is_wide_and_deep(dip) }
+  claim are_judged_apart(result, triangle) and every dip in result { can_be_blamed(dip) }
 
   // One that's cleared gives its cells back, so the rest are then judged again.
   var dips = gather_apart(triangle, suspects)

@@ -105,6 +105,25 @@ test blames_line {
   cohort(4), 176, 440  => false
 }
 
+// Nobody returns from two of week 5's cohorts. From each of its other three, `returned` do.
+fn blames_week_of_two(returned: Int, size: Int) -> Bool {
+  triangle = triangle_of(12, size, spot => {
+    if spot.week() != 5 { return size / 2 }
+    if spot.cohort is 1 | 3 { 0 } else { returned }
+  })
+
+  blamed(diagnose(triangle)).has(week(5))
+}
+
+test blames_week_of_two {
+  850, 2000 => true
+  851, 2000 => false
+
+  // 40% is 1.5 standard errors below 50% among 112 people.
+  16, 40    => true
+  12, 30    => false
+}
+
 fn reports_stray(cohort: Int, returned: Int, size: Int) -> Bool {
   hit = Spot { cohort, age: 3 }
   strays = level_but_for(spot => spot == hit, returned, size).strays

@@ -36,8 +36,9 @@ view Method() {
   <p>
     "A cell is low if it's over a tenth below its neighbors on each side. A cohort, an age or a "
     "week is blamed only if at least {several} of its cells, and most of them, are low, and "
-    "together they fall {line_depth}% short and by more than chance would explain. A cell where two "
-    "dips cross counts for neither, so a dip's own rate can differ from its whole line's."
+    "together they fall {line_depth}% short and by more than chance would explain. A week must "
+    "still be that short without any two of its cohorts. A cell where two dips cross counts for "
+    "neither, so a dip's own rate can differ from its whole line's."
   </p>
   <h3>"Newer and older users"</h3>
   <p>
