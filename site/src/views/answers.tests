@@ -96,3 +96,24 @@ test "a fall in one or two cohorts isn't blamed on their week" {
   )
   expect tab.texts(css(".findings .verdict")) == ["Dip not attributed"]
 }
+
+// Nobody in this sample's Oct 26 cohort is on the Team plan and only looked.
+const with_empty_cohort = "/?sample=18&plan=team&start=browsed&returning=shared"
+
+test "a cohort with nobody in the group isn't one of those compared" {
+  tab = open_tab(with_empty_cohort)
+  expect tab.texts(css("#cohort-8 .size")) == ["0"]
+  expect findings(tab) == ["Dip follows a calendar week", "Week of Dec 14"]  // It has 15 cells.
+  expect tab.has_text(css(".finding.axis-week"), "12 of 14 cohorts compared")
+}
+
+test "a cohort with nobody in the group isn't said to be unfinished, or in a dip" {
+  tab = open_tab(with_empty_cohort)
+  expect tab.is_visible("In a dip, so left out")
+  tab.type("Data through", "105")
+  expect not tab.is_visible("In a dip, so left out")
+  tab.click("Oct 26 cohort")
+  for part in ["#selection", "#readout"] {
+    expect tab.has_text(css(part), "Nobody here is in the chosen group")
+  }
+}
