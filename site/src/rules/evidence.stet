@@ -8,7 +8,9 @@ import ./usual { neighbor, side_of, usual_count }
 const reach = 3
 
 // A finished cell, and how many of its people would usually have come back.
-pub data Reading { spot: Spot, actual: Tally, usual: Tally }
+pub type Reading { pub readonly spot: Spot, pub readonly actual: Tally, pub readonly usual: Tally }
+  // A cell with nobody in it is neither low nor healthy, so it's never evidence.
+  claim @actual.people > 0
 
 // A cell is low if it's more than a tenth short of the usual.
 pub fn Reading.is_low(self) -> Bool {

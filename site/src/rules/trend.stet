@@ -19,6 +19,11 @@ pub fn Trend.new(triangle: Triangle, age: Int, findings: Findings) -> Trend {
   claim result.older.tally == triangle.combined(result.older.spots)
   claim result.newer.tally == triangle.combined(result.newer.spots)
 
+  // Only a cohort with somebody in it makes up a half's numbers.
+  claim every spot in result.older.spots + result.newer.spots {
+    (triangle.cell(spot.cohort, spot.age)?.people else 0) > 0
+  }
+
   // Every older cohort joined before every newer one, and no cohort counts twice.
   claim every older in result.older.spots {
     every newer in result.newer.spots { older.cohort < newer.cohort }
