@@ -47,7 +47,7 @@ It's proved that:
 
 - A blamed week has at least three different cohorts that are each over a tenth below their usual count in that same finished week. They're most of the cohorts that can be compared, and together all of those are at least 15% short. The same goes for the cells of a blamed cohort or age.
 - No two cohorts account for a blamed week: whichever two are left out, the others are still 15% short together.
-- A blamed line's evidence has every cell that can be compared, once, whether it's low or healthy. A finished cell is left out only if it's on another blamed line, or lacks the neighbors to be judged by.
+- A blamed line's evidence has every cell that can be compared, once, whether it's low or healthy. A finished cell is left out only if it has nobody in it, is on another blamed line, or lacks the neighbors to be judged by.
 - A cell's usual count is just what's described below, and the counts on the other blamed lines can't change it. A cell whose rate is as good as either side's is never low.
 - A dip that's not attributed is a finished cell on no blamed line, at least 25% short.
 
@@ -58,7 +58,7 @@ It's not proved that a real dip is found: code that blamed nothing would meet th
 It's proved that:
 
 - Every cohort in the older half joined before every one in the newer half, and none counts twice. The halves have equally many, or the newer has one more.
-- Between them they have every cohort that has finished the age, except where that cell is in a blamed cohort, a blamed week or an unattributed dip. Each half's rate adds up its cells.
+- Between them they have every cohort that has finished the age, except where that cell has nobody, or is in a blamed cohort, a blamed week or an unattributed dip. Each half's rate adds up its cells.
 - It's too early exactly when the older half has fewer than two cohorts. Otherwise the answer is yes or no exactly when the gap comes to three standard errors. A yes always has the higher rate in the newer half, and a no the lower.
 
 The size of a standard error is only tested.
@@ -72,7 +72,7 @@ Nothing about what's drawn is proved, nor that the page hands your choices to th
 - Weeks run from Monday to Sunday. The week of joining has no return rate. A week under way shows its count so far, but never a rate.
 - A rate over several ages counts a person once for each week, which the page calls person-weeks. "Share of people" counts them once.
 - Selected lines of one kind add up, and lines of different kinds narrow each other.
-- A cell's usual count comes from the lower of its two sides: up to three cohorts each way at the same age or, when an age is being judged, the same cohort a week each way. A side adds up its finished cells that aren't on another blamed line. A cell can be compared if either side has anybody, or for an age, if both do. The usual count is rounded to whole people before it's added up, and so is "All cohorts at the same ages".
+- A cell's usual count comes from the lower of its two sides: up to three cohorts each way at the same age or, when an age is being judged, the same cohort a week each way. A side adds up its finished cells that aren't on another blamed line. A cell with people in it can be compared if either side has anybody, or for an age, if both do. The usual count is rounded to whole people before it's added up, and so is "All cohorts at the same ages".
 - A line is blamed when at least three of its cells, and most of those compared, are low, and together they're 15% and three standard errors short. Cells that are 25% and 3.5 standard errors short, but on no blamed line, are reported as not attributed. The first cohort has only one side, so it has to be 20 points further short.
 - A calendar week also has to be 15% and 1.5 standard errors short without any two of its cohorts.
 - A line that's suspected and then cleared gives its cells back, and the rest are judged again. If that clears them all, the strongest that's a dip by itself is blamed.

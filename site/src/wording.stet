@@ -39,6 +39,15 @@ pub fn percent_text(percent: F64?) -> Text { percent.map(it => "{it.to_fixed(1)}
 
 pub fn rate_text(tally: Tally) -> Text { percent_text(tally.percent()) }
 
+// Why some cells have no combined rate.
+pub fn no_rate_text(finished_cells: Int) -> Text {
+  if finished_cells == 0 {
+    "There's no finished cell here"
+  } else {
+    "Nobody here is in the chosen group"
+  }
+}
+
 // The triangle has room only for a whole number. A zero there always means that nobody returned.
 pub fn short_rate_text(tally: Tally) -> Text {
   rounded = tally.percent()?.to_fixed(0) else "–"

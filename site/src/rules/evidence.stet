@@ -34,6 +34,7 @@ pub fn read_cell(triangle: Triangle, spot: Spot, axis: Axis, ignored: [Line]) ->
 
   if spot.is_on_any(ignored) { return none }
   actual = try triangle.at(spot)
+  if actual.people == 0 { return none }
   sides = [-1, 1]
     .map(step => pool_side(triangle, spot, axis, step, ignored))
     .filter(side => side.people > 0)

@@ -34,11 +34,11 @@ pub fn Trend.new(triangle: Triangle, age: Int, findings: Findings) -> Trend {
   // They really are halves, and an odd cohort goes to the newer one.
   claim 0 <= result.newer.spots.size - result.older.spots.size <= 1
 
-  // Between them they have every cohort that has finished the age, but for those in a dip.
+  // Between them they have every cohort that has a rate at the age, but for those in a dip.
   claim result.age == age
   claim every spot: Spot {
     (result.older.spots.has(spot) or result.newer.spots.has(spot))
-      == (spot.age == age and is_finished(spot, triangle.days) and not is_left_out(spot, findings))
+      == (spot.age == age and triangle.has_rate(spot) and not is_left_out(spot, findings))
   }
 
   column = List.filled_by(triangle.weeks(), cohort => Spot { cohort, age })
@@ -46,8 +46,7 @@ pub fn Trend.new(triangle: Triangle, age: Int, findings: Findings) -> Trend {
     if spot.age == age and is_finished(spot, triangle.days) { column[spot.cohort] == spot }
   }
 
-  spots =
-    column.filter(spot => is_finished(spot, triangle.days) and not is_set_aside(spot, findings))
+  spots = column.filter(spot => triangle.has_rate(spot) and not is_set_aside(spot, findings))
   middle = spots.size / 2
   Trend { age, older: half(triangle, spots[..middle]), newer: half(triangle, spots[middle..]) }
 }

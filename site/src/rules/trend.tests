@@ -46,6 +46,12 @@ test "cohorts are still compared at an age that has a dip" {
 test "a half with nobody in it isn't taken for one where nobody returned" {
   (empty, loyal) = (cohort_of(0, []), cohort_of(500, [500]))
   for cohorts in [[empty, empty, loyal, loyal, loyal], [loyal, loyal, empty, empty, empty]] {
-    expect Trend(Triangle(cohorts, :opened, 35), 1, nothing).answer() == :no_clear_change
+    expect Trend(Triangle(cohorts, :opened, 35), 1, nothing).answer() == :too_early
   }
+}
+
+test "empty cohorts don't make up the two that a half needs" {
+  (empty, loyal, lost) = (cohort_of(0, []), cohort_of(500, [500]), cohort_of(500, [0]))
+  triangle = Triangle([empty, lost, empty, loyal, loyal], :opened, 35)
+  expect Trend(triangle, 1, nothing).answer() == :too_early
 }

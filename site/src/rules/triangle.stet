@@ -62,6 +62,13 @@ pub spec fn Triangle.cell(self, cohort: Int, age: Int) -> Tally? {
   row.get(age - 1)
 }
 
+// A finished cell has no rate either if none of its cohort is in the group that's being studied.
+pub fn Triangle.has_rate(self, spot: Spot) -> Bool {
+  claim result == (is_finished(spot, @days) and @cell(spot.cohort, spot.age)?.people != 0)
+
+  @at(spot) is some(tally) and tally.people > 0
+}
+
 // Every finished spot, a row at a time.
 pub fn Triangle.spots(self) -> List<Spot> {
   claim every spot in result { is_finished(spot, @days) }

@@ -11,7 +11,7 @@ pub spec data Side { returned: Int, people: Int }
 // This is none for a cell that can't be compared.
 pub spec fn usual_count(triangle: Triangle, spot: Spot, axis: Axis, ignored: [Line]) -> Int? {
   own = triangle.cell(spot.cohort, spot.age) else return none
-  if lies_on_any(spot.cohort, spot.age, ignored) { return none }
+  if own.people == 0 or lies_on_any(spot.cohort, spot.age, ignored) { return none }
   earlier = at_rate_of(side_of(triangle, spot, axis, -1, ignored), own.people)
   later = at_rate_of(side_of(triangle, spot, axis, 1, ignored), own.people)
   if earlier is some(one) and later is some(other) { return min(one, other) }

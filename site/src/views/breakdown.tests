@@ -80,6 +80,7 @@ test "the week under way has no rate anywhere, and adding it to a selection chan
   tab = open_tab("/")
   tab.click("Week of Jan 4")
   expect tab.is_visible("No rate yet") and tab.texts(css(".figure")) == List.filled(14, "–")
+  expect tab.has_text(css("#selection"), "There's no finished cell here")
   tab.click("Add to selection")
   tab.click("Week of Dec 28")
   expect_rates(tab, census_of(), (cohort, age) => cohort + age == 17)

@@ -3,7 +3,7 @@ import ../rules/grid { Line, Spot }
 import ../rules/so_far
 import ../state/picking
 import ../state/study
-import ../wording { day_name, line_name, rate_text, week_name }
+import ../wording { day_name, line_name, no_rate_text, rate_text, week_name }
 
 pub view Readout() {
   <div id="readout">
@@ -37,6 +37,6 @@ fn describe_cell(spot: Spot) -> Text {
 fn describe_line(line: Line) -> Text {
   spots = study.counts.spots().filter(spot => line.has(spot))
   tally = study.counts.combined(spots)
-  if tally.people == 0 { return "There's nothing finished to count here." }
+  if tally.people == 0 { return "{no_rate_text(spots.size)}." }
   "{rate_text(tally)} returned, over {spots.size.with_noun("finished cell", "finished cells")}"
 }

@@ -5,7 +5,7 @@ import ../rules/selection { span }
 import ../state/figures
 import ../state/picking
 import ../state/study
-import ../wording { rate_text, run_name }
+import ../wording { no_rate_text, rate_text, run_name }
 import ./counts { CountsDialog }
 
 pub view SelectionPanel() {
@@ -14,7 +14,8 @@ pub view SelectionPanel() {
     if figures.selected.tally.people == 0 {
       <p class="total">"No rate yet"</p>
       <p class="caption">
-        "Nothing here has finished, so there's nothing to average. That isn't a rate of zero."
+        "{no_rate_text(figures.selected.spots.size)}, so there's nothing to average. "
+        "That isn't a rate of zero."
       </p>
     } else {
       <Combined/>

@@ -11,7 +11,9 @@ import ./chart { Chart, Dot, Legend, Level, Mark, Scale }
 live spots = study.counts.spots().filter(spot => spot.age == study.trend_age)
 
 live left_out = @spots.filter(
-  spot => not study.comparison.older.spots.has(spot) and not study.comparison.newer.spots.has(spot)
+  spot => study.counts.has_rate(spot)
+    and not study.comparison.older.spots.has(spot)
+    and not study.comparison.newer.spots.has(spot)
 )
 
 live scale = Scale.fitting(total_weeks, @spots.filter_map(spot => study.counts.at(spot)))
