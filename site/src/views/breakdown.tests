@@ -87,3 +87,10 @@ test "the week under way has no rate anywhere, and adding it to a selection chan
   tab.click("Remove Weeks of Dec 28 to Jan 4")
   expect tab.is_visible("All finished weeks")
 }
+
+test "a cohort of a few people is measured against the real rate of all cohorts" {
+  tab = open_tab("/?plan=team&start=browsed&returning=shared&lines=cohort-16")
+  group = census_of().only(one => one.plan == :team and one.first_week == :browsed)
+  rate = Census { ..group, returning: :shared }.rate((_, age) => age == 1)
+  expect tab.texts(css(".benchmark")) == ["All cohorts at the same ages: {rate}"]
+}
