@@ -43,3 +43,35 @@ test "an age that only an empty cohort has finished has no point, and not a poin
   expect all.curve.map(point => point.age) == [1] and all.headcount == 10
   expect all.benchmark == Tally { returned: 4, people: 10 }
 }
+
+data SmallCohort { size: Int, returned: (u8, u8, u8) } where 0 <= size <= 12
+
+test "the benchmark is what the selected people would do at each age's own rate" (
+  drawn: (SmallCohort, SmallCohort, SmallCohort),
+) {
+  rows = [drawn.0, drawn.1, drawn.2]
+  returns = rows.map(
+    row => [row.returned.0, row.returned.1, row.returned.2].map(
+      count => Int(count) % (row.size + 1)
+    )
+  )
+  cohorts = List.filled_by(3, index => cohort_of(rows[index].size, returns[index]))
+  triangle = Triangle(cohorts + [cohort_of(0, [])], :opened, 28)
+  for line in [cohort(0), cohort(1), cohort(2), week(1), week(2), week(3)] {
+    summary = Summary(triangle, Selection { lines: [line] })
+    var expected = 0.0
+    for spot in summary.spots.filter(spot => rows[spot.cohort].size > 0) {
+      finished = 4 - spot.age
+      rate = F64(returns[..finished].sum(row => row[spot.age - 1]))
+        / F64(rows[..finished].sum(row => row.size))
+      expected += rate * F64(rows[spot.cohort].size)
+    }
+
+    if summary.tally.people == 0 {
+      expect summary.benchmark.percent() is none
+    } else {
+      expect summary.benchmark.percent() is some(percent)
+        and percent.is_near(100.0 * expected / F64(summary.tally.people), 0.0001)
+    }
+  }
+}

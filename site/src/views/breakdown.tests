@@ -55,10 +55,8 @@ test "a cohort's counts, shares and bars are its own, and the ticks are everyone
   expect drawn_percent(tab, "{row} .share .tick").is_near(100.0 * free_share, 0.06)
   expect drawn_percent(tab, "{row} .returned .fill")
     .is_near(free.percent((cohort, _) => cohort == 16), 0.06)
-
-  // A benchmark is rounded to a whole person, which is a fifth of a point here.
   expect drawn_percent(tab, "{row} .returned .tick")
-    .is_near(free.percent((_, age) => age == 1), 0.2)
+    .is_near(free.percent((_, age) => age == 1), 0.06)
 }
 
 test "a group filters the triangle and the other chart, until its chip is removed" {
