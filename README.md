@@ -36,7 +36,7 @@ It's proved that:
 - A group has exactly the people on its plan, with its kind of first week, or both. A cell holds its cohort's size and the number of them who returned, and combining cells adds up each of those.
 - A selection adds up each finished cell that it takes in, once, and no others. It takes in a cell that's on a chosen line of each kind that's chosen.
 - The "All cohorts" row adds up every cohort that has finished the age. The return curve adds up the selected cells at each age where they have anybody, and the headcount counts each of their cohorts once.
-- "All cohorts at the same ages" adds up what the curve's people would do at each age's overall rate, to the nearest person. A dip's two rates add up its cells' real counts and their usual ones.
+- "All cohorts at the same ages" adds up what the curve's people would do at each age's overall rate, to the nearest millionth of a person. A dip's two rates add up its cells' real counts and their usual ones.
 - A rate is the returns divided by the people, to within a billionth of a point.
 
 Rounding a rate for the screen is only tested. So are the two figures that views put together: "Share of people", and the rate shown when you point at a heading.
@@ -72,7 +72,7 @@ Nothing about what's drawn is proved, nor that the page hands your choices to th
 - Weeks run from Monday to Sunday. The week of joining has no return rate. A week under way shows its count so far, but never a rate.
 - A rate over several ages counts a person once for each week, which the page calls person-weeks. "Share of people" counts them once.
 - Selected lines of one kind add up, and lines of different kinds narrow each other.
-- A cell's usual count comes from the lower of its two sides: up to three cohorts each way at the same age or, when an age is being judged, the same cohort a week each way. A side adds up its finished cells that aren't on another blamed line. A cell with people in it can be compared if either side has anybody, or for an age, if both do. The usual count is rounded to whole people before it's added up, and so is "All cohorts at the same ages".
+- A cell's usual count comes from the lower of its two sides: up to three cohorts each way at the same age or, when an age is being judged, the same cohort a week each way. A side adds up its finished cells that aren't on another blamed line. A cell with people in it can be compared if either side has anybody, or for an age, if both do. The usual count is rounded to whole people before it's added up.
 - A line is blamed when at least three of its cells, and most of those compared, are low, and together they're 15% and three standard errors short. Cells that are 25% and 3.5 standard errors short, but on no blamed line, are reported as not attributed. The first cohort has only one side, so it has to be 20 points further short.
 - A calendar week also has to be 15% and 1.5 standard errors short without any two of its cohorts.
 - A line that's suspected and then cleared gives its cells back, and the rest are judged again. If that clears them all, the strongest that's a dip by itself is blamed.

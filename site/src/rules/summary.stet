@@ -4,6 +4,10 @@ import ./selection { Selection }
 import ./tally { Tally, nearest_whole, pool }
 import ./triangle { Triangle, is_finished }
 
+// Rounding to whole people would move a small group's benchmark by several points, so it's worked
+// out for this many times as many.
+const magnification = 1_000_000
+
 pub data Summary {
   // The finished cells that are selected.
   spots: List<Spot>,
@@ -12,7 +16,7 @@ pub data Summary {
   // Here they count once.
   headcount: Int,
   // What the same cells would hold at the average of all cohorts. It's matched age for age, or a
-  // young cohort would always look good.
+  // young cohort would always look good. Its counts are magnified, so only its rate is for showing.
   benchmark: Tally,
   curve: List<Point>,
 }
@@ -31,8 +35,8 @@ pub fn Summary.new(triangle: Triangle, selection: Selection) -> Summary {
   claim is_curve_of(result.curve, triangle, result.spots)
   claim result.headcount == people_in(triangle, result.spots)
 
-  // The benchmark has the curve's people at each age, returning at the rate of all cohorts.
-  claim result.benchmark.people == result.curve.sum(point => point.tally.people)
+  // The benchmark has a million of each of the curve's people, at each age's overall rate.
+  claim result.benchmark.people == result.curve.sum(point => 1_000_000 * point.tally.people)
   claim result.benchmark.returned == result.curve.sum(point => expected_returns(triangle, point))
 
   spots = triangle.spots().filter(spot => selection.covers(spot))
@@ -41,9 +45,16 @@ pub fn Summary.new(triangle: Triangle, selection: Selection) -> Summary {
     spots,
     tally: triangle.combined(spots),
     headcount: headcount(triangle, spots),
-    benchmark: pool(curve.map(point => triangle.at_age(point.age).scaled_to(point.tally.people))),
+    benchmark: pool(curve.map(point => benchmark_at(triangle, point))),
     curve,
   }
+}
+
+fn benchmark_at(triangle: Triangle, point: Point) -> Tally {
+  claim result.people == 1_000_000 * point.tally.people
+  claim result.returned == expected_returns(triangle, point)
+
+  triangle.at_age(point.age).scaled_to(magnification * point.tally.people)
 }
 
 fn curve_of(triangle: Triangle, spots: [Spot]) -> List<Point> {
@@ -125,5 +136,5 @@ pub spec fn people_in(triangle: Triangle, spots: [Spot]) -> Int {
 pub spec fn expected_returns(triangle: Triangle, point: Point) -> Int {
   everyone = triangle.people_at_age(point.age)
   if everyone <= 0 { return 0 }
-  nearest_whole(triangle.returned_at_age(point.age) * point.tally.people, everyone)
+  nearest_whole(triangle.returned_at_age(point.age) * (1_000_000 * point.tally.people), everyone)
 }

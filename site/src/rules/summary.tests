@@ -14,7 +14,8 @@ fn summary_of(lines: [Line]) -> Summary {
 
 test "with nothing selected, every finished cell is added up" {
   all = summary_of([])
-  expect all.tally == Tally { returned: 80, people: 310 } and all.benchmark == all.tally
+  expect all.tally == Tally { returned: 80, people: 310 }
+  expect all.benchmark.percent() == all.tally.percent()
   expect all.headcount == 200
   expect all.curve.map(point => point.tally.percent()) == [30.0, 15.0, 50.0]
 }
@@ -22,7 +23,7 @@ test "with nothing selected, every finished cell is added up" {
 test "a cohort is measured against all cohorts at the ages that it has finished" {
   second = summary_of([cohort(1)])
   expect second.tally == Tally { returned: 27, people: 180 } and second.headcount == 90
-  expect second.benchmark == Tally { returned: 27 + 14, people: 180 }
+  expect second.benchmark.percent() == 22.5  // It has as many people at 30% as at 15%.
 }
 
 test "a selection of unfinished cells has no rate" {
@@ -41,7 +42,7 @@ test "an age that only an empty cohort has finished has no point, and not a poin
   cohorts = [cohort_of(0, []), cohort_of(10, [4]), cohort_of(10, [])]
   all = Summary(Triangle(cohorts, :opened, 21), Selection {})
   expect all.curve.map(point => point.age) == [1] and all.headcount == 10
-  expect all.benchmark == Tally { returned: 4, people: 10 }
+  expect all.benchmark.percent() == 40.0
 }
 
 data SmallCohort { size: Int, returned: (u8, u8, u8) } where 0 <= size <= 12
