@@ -39,3 +39,11 @@ test "the last sample is followed by the first" {
   wait(1s)
   expect tab.address().contains("sample=0&")
 }
+
+test "a reload during a replay keeps what was chosen" {
+  tab = open_tab("/")
+  for control in ["Replay", "Sep 7 cohort"] { tab.click(control) }
+  wait(2s)
+  tab.reload()
+  expect tab.texts(css(".filter")) == ["Sep 7 cohort"]
+}
