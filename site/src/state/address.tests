@@ -47,3 +47,25 @@ test "a reload during a replay keeps what was chosen" {
   tab.reload()
   expect tab.texts(css(".filter")) == ["Sep 7 cohort"]
 }
+
+type Bustle = replaying | sliding | picking
+
+test "a choice is in the address within a second, whatever else keeps changing" {
+  set_time_limit(120s)
+  bustle = each(Bustle.all)
+  (control, part) = each(
+    ("Wrote", "returning=wrote&"),
+    ("New sample", "sample=2&"),
+    (css(".group", text: "Plus"), "plan=plus&"),
+  )
+  tab = open_tab("/?days=21")
+  if bustle == :replaying { tab.click("Play") }
+  tab.click(control)
+  for step in 1..=10 {
+    if bustle == :sliding { tab.type("Data through", "{21 + step}") }
+    if bustle == :picking { tab.click("Week {step} after joining") }
+    wait(100ms)
+  }
+
+  expect tab.address().contains(part)
+}
