@@ -17,9 +17,11 @@ live current = Bookmark {
 pub fn saved() -> Bookmark { Bookmark.from_query(name => router.query(name) else "") }
 
 task save {
-  restart on @current
+  run while @current != saved()
 
-  // Browsers limit how often an address may change, so this waits for a slider to come to rest.
-  await sleep(300ms)
-  if @current != saved() { router.replace(@current.address()) }
+  // Browsers limit how often an address may change, so changes are saved in batches.
+  loop {
+    await sleep(400ms)
+    router.replace(@current.address())
+  }
 }

@@ -69,3 +69,15 @@ test "a choice is in the address within a second, whatever else keeps changing" 
 
   expect tab.address().contains(part)
 }
+
+test "a replay changes the address only a few times a second, and its last day is saved" {
+  tab = open_tab("/?days=112")
+  tab.click("Play")
+  var addresses = Set<Text>()
+  for _ in 0..30 {
+    wait(100ms)
+    addresses.add(tab.address())
+  }
+
+  expect addresses.size <= 7 and tab.address().contains("days=130&")
+}
