@@ -90,3 +90,12 @@ test "the arrow keys and Enter select without a pointer" {
   expect chosen_headings(tab) == ["2"]
   expect tab.count(css("table button[tabindex='0']")) == 1
 }
+
+test "Escape gives up a drag that has come back to its start" {
+  tab = open_tab("/?lines=age-9")
+  start_drag(tab, cell(3, 2), cell(1, 6))
+  tab.point_at(cell(3, 2), 5.0, 5.0)
+  tab.press("escape")
+  tab.pointer_up()
+  expect chosen_headings(tab) == ["9"]
+}
