@@ -99,3 +99,26 @@ test "Escape gives up a drag that has come back to its start" {
   tab.pointer_up()
   expect chosen_headings(tab) == ["9"]
 }
+
+test "a press that's given up changes nothing wherever it ends, and the next pick works" {
+  set_time_limit(120s)
+  tab = open_tab("/?days=28&lines=age-9")
+  end = each(cell(3, 2), cell(1, 6), css("h1"))
+  for age in 1..=3 {
+    before = chosen_headings(tab)
+    start_drag(tab, cell(3, 2), cell(3, age))
+    tab.press("escape")
+    tab.point_at(end, 5.0, 5.0)
+    tab.pointer_up()
+    expect chosen_headings(tab) == before
+
+    heading = "Week {age} after joining"
+    match age {
+      1 => tab.click(heading)
+      2 => tab.press_in(heading, "enter")
+      else => tab.tap(heading)
+    }
+
+    expect chosen_headings(tab) == ["{age}"]
+  }
+}
