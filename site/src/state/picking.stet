@@ -19,6 +19,9 @@ pub var pointed: Place? = none
 pub var settled = address.saved().selection
 var drag: Drag? = none
 
+// The browser sends a click even for a press that was given up, if it ends where it began.
+var is_press_given_up = false
+
 // The charts follow a drag as it goes, though nothing is settled until it ends.
 pub live selected = if @drag is some(drag) and drag.has_left_start {
   @settled.after_picking(span(drag.from, drag.to), drag.is_adding)
@@ -43,17 +46,25 @@ pub fn clear() { @settled = Selection {} }
 
 // Gives up the drag if there is one, and otherwise the selection.
 pub fn escape() {
-  if @drag is none { clear() } else { @drag = none }
+  if @drag is none { clear() } else { give_up_press() }
+}
+
+fn give_up_press() {
+  @drag = none
+  @is_press_given_up = true
 }
 
 fn adds(event: PointerEvent) -> Bool { @keeps_selection or event.shift or event.ctrl or event.meta }
 
 pub fn click(place: Place, event: PointerEvent) {
+  is_by_keyboard = event.click_count == 0
+  if @is_press_given_up and not is_by_keyboard { return }
   if place.line(place.axis(@tool)) is some(line) { pick([line], adds(event)) }
 }
 
 // A finger scrolls the triangle, so it doesn't start a drag.
 pub fn press(place: Place, event: PointerEvent) {
+  @is_press_given_up = false
   if event.touch or event.button != 0 { return }
   from = place.line(place.axis(@tool)) else return
   @drag = Drag { start: place, from, to: from.index, is_adding: adds(event) }
