@@ -51,3 +51,12 @@ test "the highest rate has the deepest color" {
   expect tab.attribute(css("#place_1_1"), "style") == "--heat: 1;"
   expect tab.attribute(css("#place_0_2"), "style") == "--heat: {(lower / highest).round_to(2)};"
 }
+
+test "in a narrow window, the focused cell isn't hidden behind its cohort's name" {
+  set_time_limit(120s)
+  tab = open_tab("/")
+  tab.resize(390, 800)
+  tab.focus(css("#place_0_17"))
+  for _ in 0..9 { tab.press("left") }
+  expect not tab.bounding_box(css(":focus")).overlaps(tab.bounding_box(css("#cohort-0 .name")))
+}
