@@ -52,11 +52,13 @@ test "the highest rate has the deepest color" {
   expect tab.attribute(css("#place_0_2"), "style") == "--heat: {(lower / highest).round_to(2)};"
 }
 
-test "in a narrow window, the focused cell isn't hidden behind its cohort's name" {
+test "in a narrow window, the focus is never hidden behind the cohorts' names" {
   set_time_limit(120s)
-  tab = open_tab("/")
-  tab.resize(390, 800)
-  tab.focus(css("#place_0_17"))
-  for _ in 0..9 { tab.press("left") }
-  expect not tab.bounding_box(css(":focus")).overlaps(tab.bounding_box(css("#cohort-0 .name")))
+  tab = open_tab("/?days=28")
+  tab.resize(each(360, 390, 560), 800)
+  tab.focus(css("#place_1_17"))
+  for _ in 0..17 {
+    tab.press("left")
+    expect not tab.bounding_box(css(":focus")).overlaps(tab.bounding_box(css("#cohort-1 .name")))
+  }
 }
