@@ -1,4 +1,6 @@
-.scroller { overflow-x: auto }
+/* The names stay put as the rest scrolls, so the padding keeps a focused cell out from under them.
+   It's a cell wider than they are, since the browser won't scroll to one that partly shows. */
+.scroller { --name-width: 3.5rem; overflow-x: auto; scroll-padding-inline-start: calc(var(--name-width) + 2rem) }
 
 table {
   width: 100%;
@@ -15,7 +17,7 @@ th, td { height: auto; padding: 1px; border: 0; background: none; font-size: inh
 th { color: var(--muted-foreground); font-weight: 500 }
 tr { background: none }
 
-.name { width: 3.5rem; padding-inline: 4px; text-align: start }
+.name { width: var(--name-width); padding-inline: 4px; text-align: start }
 .size { width: 3rem; padding-inline-end: 6px; color: var(--muted-foreground); text-align: end }
 .handle { width: 1.6rem }
 .axis-titles td { color: var(--muted-foreground); text-align: start }
