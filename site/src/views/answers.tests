@@ -117,3 +117,8 @@ test "a cohort with nobody in the group isn't said to be unfinished, or in a dip
     expect tab.has_text(css(part), "Nobody here is in the chosen group")
   }
 }
+
+test "a card doesn't draw a fall where nobody would usually have returned" {
+  tab = open_tab(with_empty_cohort)  // The first cell has 7 people, and its usual count is 0.
+  expect tab.attribute(css(".shortfalls > :first-child"), "style") == "--filled: 100%;"
+}
