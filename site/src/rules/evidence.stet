@@ -19,6 +19,15 @@ pub fn Reading.is_low(self) -> Bool {
   10 * @actual.returned < 9 * @usual.returned
 }
 
+// How much of the usual count returned, up to all of it.
+pub fn Reading.percent_of_usual(self) -> Int {
+  claim 0 <= result <= 100
+  claim (result == 100) == (@actual.returned >= @usual.returned)
+  claim (result < 90) == @is_low()
+
+  min(100, 100 * @actual.returned / max(1, @usual.returned))
+}
+
 // Compares a cell with its neighbors across `axis`, apart from those on an `ignored` line. The
 // usual rate is that of the lower side, so a steady slope or a step isn't taken for a dip.
 pub fn read_cell(triangle: Triangle, spot: Spot, axis: Axis, ignored: [Line]) -> Reading? {

@@ -112,8 +112,7 @@ view Finding(evidence: Evidence, label: Str, lines: List<Line>, children: view()
 view Shortfalls(evidence: Evidence) {
   <span class="shortfalls" aria-hidden="true">
     for index, reading in evidence.readings key index {
-      percent = min(100, 100 * reading.actual.returned / max(1, reading.usual.returned))
-      <span style.--filled="{percent}%"></span>
+      <span style.--filled="{reading.percent_of_usual()}%"></span>
     }
   </span>
 }
