@@ -25,7 +25,7 @@ pub fn Reading.percent_of_usual(self) -> Int {
   claim (result == 100) == (@actual.returned >= @usual.returned)
   claim (result < 90) == @is_low()
 
-  min(100, 100 * @actual.returned / max(1, @usual.returned))
+  if @actual.returned >= @usual.returned { 100 } else { 100 * @actual.returned / @usual.returned }
 }
 
 // Compares a cell with its neighbors across `axis`, apart from those on an `ignored` line. The
