@@ -53,21 +53,16 @@ type Bustle = replaying | sliding | picking
 test "a choice is in the address within a second, whatever else keeps changing" {
   set_time_limit(120s)
   bustle = each(Bustle.all)
-  (control, part) = each(
-    ("Wrote", "returning=wrote&"),
-    ("New sample", "sample=2&"),
-    (css(".group", text: "Plus"), "plan=plus&"),
-  )
   tab = open_tab("/?days=21")
   if bustle == :replaying { tab.click("Play") }
-  tab.click(control)
+  for control in ["New sample", "Wrote", css(".group", text: "Plus")] { tab.click(control) }
   for step in 1..=10 {
     if bustle == :sliding { tab.type("Data through", "{21 + step}") }
     if bustle == :picking { tab.click("Week {step} after joining") }
     wait(100ms)
   }
 
-  expect tab.address().contains(part)
+  expect tab.address().contains("sample=2&returning=wrote&plan=plus&")
 }
 
 test "a replay changes the address only a few times a second, and its last day is saved" {
