@@ -15,6 +15,16 @@ It's written in Stet, and has no server. Stet's pages are experimental, and this
     stet test           # runs the tests, some of which need Chromium
     stet release        # writes the site to site/dist
 
+## Open questions for the owner
+
+The spec doesn't settle these. Each example is the end of an address.
+
+1. **May one cohort decide whether newer users stay longer?** Within a group, a bad cohort is often too small to be blamed, stays in its half, and can reverse the answer. `?sample=15&start=browsed&returning=shared&days=63` says "No" in a story where users improve. The answer could be required to hold without any one cohort, and would then more often be "No clear change".
+2. **How sure must a blamed week be?** Within a group, chance still gets a week blamed now and then, as at `?story=false_alarm&sample=11&plan=team&start=wrote&days=84`. Asking for more standard errors would miss more real bad weeks.
+3. **Should a cohort or an age also have to stand without its two worst cells?** Only a week has to, so at `?story=false_alarm&sample=8&plan=free&returning=wrote&days=84` one bad cell gets a cohort blamed. The stricter rule would miss some real dips at an age.
+4. **Should the first cohort ever be blamed?** It has neighbors on one side only, and within a group the foot of a rise can pass for a dip, as at `?sample=4&plan=free&days=105`. Never blaming it would miss a bad launch.
+5. **Are the two estimated rates acceptable?** "All cohorts at the same ages" and a dip's usual rate weigh other cells' rates by these cells' people, so they aren't sums of real counts. The usual rate is also rounded to whole people in each cell, which moves it by a few points in a cohort of ten. Summing the other cells' real counts would avoid both, but wouldn't compare like ages.
+
 ## The rules, and what's proved
 
 The proofs cover the functions in rules/, for calls that return. They don't rule out an overflow on absurdly large numbers. What a function requires of its arguments, such as a cohort for each finished week, is checked at run time wherever it isn't proved.
@@ -51,7 +61,7 @@ It's proved that:
 - A cell's usual count is just what's described below, and the counts on the other blamed lines can't change it. A cell whose rate is as good as either side's is never low.
 - A dip that's not attributed is a finished cell on no blamed line, at least 25% short.
 
-It's not proved that a real dip is found: code that blamed nothing would meet these claims. Tests check each threshold from both sides, including the standard errors and the first cohort's allowance, and that the analysis finds what each story planted and no more, on four samples of each, counting everyone who opened the app.
+It's not proved that a real dip is found: code that blamed nothing would meet these claims. Tests check each threshold from both sides, including the standard errors and the first cohort's allowance, which aren't proved, and that the analysis finds what each story planted and no more, on four samples of each, counting everyone who opened the app.
 
 ### Do newer users stay longer?
 
@@ -76,7 +86,7 @@ Nothing about what's drawn is proved, nor that the page hands your choices to th
 - A line is blamed when at least three of its cells, and most of those compared, are low, and together they're 15% and three standard errors short. Cells that are 25% and 3.5 standard errors short, but on no blamed line, are reported as not attributed. The first cohort has only one side, so it has to be 20 points further short.
 - A calendar week also has to be 15% and 1.5 standard errors short without any two of its cohorts.
 - A line that's suspected and then cleared gives its cells back, and the rest are judged again. If that clears them all, the strongest that's a dip by itself is blamed.
-- So a dip has to stand out from its neighbors. A lasting drop at some age isn't called one, week 1 can't be blamed as an age, and a dip among few people may be missed. Within one plan or kind of first week, a week is now and then blamed that the story didn't plant.
+- So a dip has to stand out from its neighbors. A lasting drop at some age isn't called one, week 1 can't be blamed as an age, and within one plan or kind of first week a dip is often missed.
 - Newer users "stay longer" when the newer half of the cohorts is three standard errors above the older half at one age. Blamed cohorts, blamed weeks and unattributed dips are left out of that comparison.
 
 ## The code

@@ -42,7 +42,8 @@ view Method() {
   </p>
   <h3>"Newer and older users"</h3>
   <p>
-    "The cohorts that have finished the same age are split into two halves. Bad cohorts, bad weeks "
-    "and unattributed dips are left out, so that one accident doesn't pass for a trend."
+    "The cohorts that have finished the same age are split into two halves. Blamed cohorts, "
+    "blamed weeks and unattributed dips are left out, so that they don't pass for a trend. In a "
+    "small group, a bad cohort can go unnoticed and tilt the answer."
   </p>
 }
