@@ -119,6 +119,10 @@ test "a cohort with nobody in the group isn't said to be unfinished, or in a dip
 }
 
 test "a card doesn't draw a fall where nobody would usually have returned" {
-  tab = open_tab(with_empty_cohort)  // The first cell has 7 people, and its usual count is 0.
-  expect tab.attribute(css(".shortfalls > :first-child"), "style") == "--filled: 100%;"
+  tab = open_tab(with_empty_cohort)
+
+  // Nobody returned in the first two cells. Usually four would in the first, and none in the
+  // second.
+  expect tab.attribute(css(".shortfalls > :nth-child(1)"), "style") == "--filled: 0%;"
+  expect tab.attribute(css(".shortfalls > :nth-child(2)"), "style") == "--filled: 100%;"
 }
