@@ -30,8 +30,8 @@ pub fn diagnose(triangle: Triangle) -> Findings {
   claim every dip in result.dips {
     if dip.line.axis == :week {
       are_different_cohorts(dip.readings)
-        and dip.readings.count(reading => reading.is_low()) >= 3
-        and 2 * dip.readings.count(reading => reading.is_low()) > dip.readings.size
+        and low_cells(dip) >= 3
+        and 2 * low_cells(dip) > dip.readings.size
         and every reading in dip.readings {
           reading.spot.cohort + reading.spot.age == dip.line.index
         }
@@ -78,8 +78,12 @@ pub fn diagnose(triangle: Triangle) -> Findings {
   Findings { dips, strays: find_strays(triangle, dips.map(dip => dip.line)) }
 }
 
+pub spec fn low_cells(dip: Evidence) -> Int {
+  dip.readings.count(reading => 10 * reading.actual.returned < 9 * reading.usual.returned)
+}
+
 pub spec fn is_wide_and_deep(dip: Evidence) -> Bool {
-  low = dip.readings.count(reading => 10 * reading.actual.returned < 9 * reading.usual.returned)
+  low = low_cells(dip)
   actual = dip.readings.sum(reading => reading.actual.returned)
   usual = dip.readings.sum(reading => reading.usual.returned)
   low >= 3 and 2 * low > dip.readings.size and 100 * actual <= 85 * usual

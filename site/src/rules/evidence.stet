@@ -90,6 +90,8 @@ pub fn gather(triangle: Triangle, line: Line, ignored: [Line]) -> Evidence {
   var readings = List<Reading>()
   for position in 0..triangle.weeks() {
     invariant every seen in readings { position_on(line, seen.spot) < position }
+
+    // The readings are in order along the line, which is why none comes twice.
     invariant every later in 0..readings.size {
       every earlier in 0..later {
         position_on(line, readings[earlier].spot) < position_on(line, readings[later].spot)
