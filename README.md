@@ -15,16 +15,6 @@ It's written in Stet, and has no server. Stet's pages are experimental, and this
     stet test           # runs the tests, some of which need Chromium
     stet release        # writes the site to site/dist
 
-## Open questions for the owner
-
-The spec doesn't settle these. Each example is the end of an address.
-
-1. **May one cohort decide whether newer users stay longer?** Within a group, a bad cohort is often too small to be blamed, stays in its half, and can reverse the answer. `?sample=15&start=browsed&returning=shared&days=63` says "No" in a story where users improve. The answer could be required to hold without any one cohort, and would then more often be "No clear change".
-2. **How sure must a blamed week be?** Within a group, chance still gets a week blamed now and then, as at `?story=false_alarm&sample=11&plan=team&start=wrote&days=84`. Asking for more standard errors would miss more real bad weeks.
-3. **Should a cohort or an age also have to stand without its two worst cells?** Only a week has to, so at `?story=false_alarm&sample=8&plan=free&returning=wrote&days=84` one bad cell gets a cohort blamed. The stricter rule would miss some real dips at an age.
-4. **Should the first cohort ever be blamed?** It has neighbors on one side only, and within a group the foot of a rise can pass for a dip, as at `?sample=4&plan=free&days=105`. Never blaming it would miss a bad launch.
-5. **Are the two estimated rates acceptable?** "All cohorts at the same ages" and a dip's usual rate weigh other cells' rates by these cells' people, so they aren't sums of real counts. The usual rate is also rounded to whole people in each cell, which moves it by a few points in a cohort of ten. Summing the other cells' real counts would avoid both, but wouldn't compare like ages.
-
 ## The rules, and what's proved
 
 The proofs cover the functions in rules/, for calls that return. They don't rule out an overflow on absurdly large numbers. What a function requires of its arguments, such as a cohort for each finished week, is checked at run time wherever it isn't proved.
@@ -84,10 +74,23 @@ Nothing about what's drawn is proved, nor that the page hands your choices to th
 - Selected lines of one kind add up, and lines of different kinds narrow each other.
 - A cell's usual count comes from the lower of its two sides: up to three cohorts each way at the same age or, when an age is being judged, the same cohort a week each way. A side adds up its finished cells that aren't on another blamed line. A cell with people in it can be compared if either side has anybody, or for an age, if both do. The usual count is rounded to whole people before it's added up.
 - A line is blamed when at least three of its cells, and most of those compared, are low, and together they're 15% and three standard errors short. Cells that are 25% and 3.5 standard errors short, but on no blamed line, are reported as not attributed. The first cohort has only one side, so it has to be 20 points further short.
+- A blamed first cohort's card sets it against "later cohorts", and says that this may be the start of a rise.
 - A calendar week also has to be 15% and 1.5 standard errors short without any two of its cohorts.
 - A line that's suspected and then cleared gives its cells back, and the rest are judged again. If that clears them all, the strongest that's a dip by itself is blamed.
 - So a dip has to stand out from its neighbors. A lasting drop at some age isn't called one, week 1 can't be blamed as an age, and within one plan or kind of first week a dip is often missed.
-- Newer users "stay longer" when the newer half of the cohorts is three standard errors above the older half at one age. Blamed cohorts, blamed weeks and unattributed dips are left out of that comparison.
+- Newer users "stay longer" when the newer half of the cohorts is three standard errors above the older half at one age, and "leave sooner" when it's as far below. Blamed cohorts, blamed weeks and unattributed dips are left out of that comparison.
+- One cohort may not decide a Yes or a No. Each cohort of the two halves is left out in turn, with the others staying in their own halves. Unless the gap is still three standard errors in the same direction every time, the answer is "Perhaps".
+- A Perhaps names the cohort whose absence leaves the fewest standard errors in its direction, and gives both rates without it. A reversed gap counts as fewer than none, and a tie goes to the earliest cohort. That cohort's dot has a ring in "Older and newer cohorts", and stays in its half's line.
+- Two rates are estimates and not sums of real counts, so that they compare like ages. "All cohorts at the same ages" and a dip's usual rate both weigh other cells' rates by these cells' people. The help says so.
+- Each row of a download ends with what it counts: `story`, `sample`, `returning`, `plan` and `first_week` in the address's words, with `all` where no group is chosen, and then `data_through`, the page's "Data through" day.
+
+## Known limits
+
+Each example is the end of an address.
+
+- Within a small group, a week, a cohort or an age is occasionally blamed falsely. Chance gets a week blamed at `?story=false_alarm&sample=11&plan=team&start=wrote&days=84`, and one bad cell gets a cohort blamed at `?story=false_alarm&sample=8&plan=free&returning=wrote&days=84`. Stricter rules would miss real dips.
+- The foot of a rise can pass for a dip in the first cohort, as at `?sample=4&plan=free&days=105`. Never blaming that cohort would miss a bad launch.
+- A dip's usual rate is rounded to whole people in each cell, which moves it by a few points in a cohort of ten.
 
 ## The code
 
