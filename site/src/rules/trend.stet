@@ -7,11 +7,24 @@ import ./triangle { Triangle, is_finished }
 const fewest_in_a_half = 2
 const clear_errors = 3.0
 
-pub type Answer = longer | shorter | no_clear_change | too_early
+// Rounding can part two equal numbers of standard errors, so any that are this close are a tie.
+const rounding = 1e-9
+
+// A "perhaps" is a clear gap that isn't clear without one of the cohorts.
+pub type Answer =
+  | longer
+  | shorter
+  | perhaps_longer(Absence)
+  | perhaps_shorter(Absence)
+  | no_clear_change
+  | too_early
 
 // The cohorts that have finished one age, split into an older half and a newer one.
-pub data Trend { age: Int, older: Half, newer: Half }
+pub data Trend { age: Int, older: Half, newer: Half, absences: List<Absence> }
 pub data Half { spots: List<Spot>, tally: Tally }
+
+// What the halves add up to without one cohort, when every other stays in its own half.
+pub data Absence { cohort: Int, older: Tally, newer: Tally }
 
 pub fn Trend.new(triangle: Triangle, age: Int, findings: Findings) -> Trend {
   claim every spot in result.older.spots { spot.age == age and is_finished(spot, triangle.days) }
@@ -48,7 +61,14 @@ pub fn Trend.new(triangle: Triangle, age: Int, findings: Findings) -> Trend {
 
   spots = column.filter(spot => triangle.has_rate(spot) and not is_set_aside(spot, findings))
   middle = spots.size / 2
-  Trend { age, older: half(triangle, spots[..middle]), newer: half(triangle, spots[middle..]) }
+  (older, newer) = (half(triangle, spots[..middle]), half(triangle, spots[middle..]))
+  absences = spots.map(spot => Absence {
+    cohort: spot.cohort,
+    older: older.without(spot.cohort, triangle),
+    newer: newer.without(spot.cohort, triangle),
+  })
+
+  Trend { age, older, newer, absences }
 }
 
 // One outage or one bad campaign would tilt the half that it fell in, so its cells are left out.
@@ -74,19 +94,55 @@ fn half(triangle: Triangle, spots: [Spot]) -> Half {
   Half { spots, tally: triangle.combined(spots) }
 }
 
+fn Half.without(self, cohort: Int, triangle: Triangle) -> Tally {
+  triangle.combined(@spots.filter(spot => spot.cohort != cohort))
+}
+
 pub fn Trend.answer(self) -> Answer {
   claim (result == :too_early) == (@older.spots.size < 2)
   claim if result != :too_early {
-    (result == :longer) == (@newer.tally.errors_above(@older.tally) >= 3.0)
-      and (result == :shorter) == (@newer.tally.errors_above(@older.tally) <= -3.0)
+    (result is :longer | :perhaps_longer(_)) == (@newer.tally.errors_above(@older.tally) >= 3.0)
+      and (result is :shorter | :perhaps_shorter(_))
+        == (@newer.tally.errors_above(@older.tally) <= -3.0)
   }
 
-  // The answer never points against the two rates that are shown beside it.
-  claim if result == :longer { @newer.tally.is_above(@older.tally) }
-  claim if result == :shorter { @older.tally.is_above(@newer.tally) }
+  // The answer never points against the two halves' rates, which are shown beside it.
+  claim if result is :longer | :perhaps_longer(_) { @newer.tally.is_above(@older.tally) }
+  claim if result is :shorter | :perhaps_shorter(_) { @older.tally.is_above(@newer.tally) }
 
   if @older.spots.size < fewest_in_a_half { return :too_early }
   errors = @newer.tally.errors_above(@older.tally)
-  if errors >= clear_errors { return :longer }
-  if errors <= -clear_errors { :shorter } else { :no_clear_change }
+  if errors >= clear_errors {
+    doubt = worst_doubt(@absences, :up) else return :longer
+    return :perhaps_longer(doubt)
+  }
+
+  if errors <= -clear_errors {
+    doubt = worst_doubt(@absences, :down) else return :shorter
+    return :perhaps_shorter(doubt)
+  }
+
+  :no_clear_change
+}
+
+type Direction = up | down
+
+// The standard errors that are left in this direction, which are below zero if the gap is reversed.
+fn Absence.errors(self, direction: Direction) -> F64 {
+  above = @newer.errors_above(@older)
+  if direction == :up { above } else { -above }
+}
+
+// Of the absences that leave no clear gap, the first to leave the fewest standard errors.
+fn worst_doubt(absences: [Absence], direction: Direction) -> Absence? {
+  doubts = absences.filter(absence => absence.errors(direction) < clear_errors)
+  worst = try doubts.min_by(doubt => doubt.errors(direction))
+  doubts.first_where(doubt => doubt.errors(direction) - rounding <= worst.errors(direction))
+}
+
+pub fn Answer.doubt(self) -> Absence? {
+  match self {
+    :perhaps_longer(absence) | :perhaps_shorter(absence) => absence
+    else => none
+  }
 }

@@ -36,6 +36,7 @@ live cohorts = @audience.among(@everyone)
 pub live counts = Triangle(@cohorts, @returning, @days)
 pub live findings = diagnose(@counts)
 pub live comparison = Trend(@counts, @trend_age, @findings)
+pub live answer = @comparison.answer()
 
 // A chart follows the other chart's filter but not its own, so that its groups can be compared.
 pub fn counts_for(group: Group) -> Triangle {

@@ -1,16 +1,18 @@
 // The page's conclusions: whether newer users stay longer, and what each dip follows.
 import ../rules/evidence { Evidence }
 import ../rules/grid { Axis, Line }
-import ../rules/trend { Answer }
+import ../rules/trend { Absence, Answer }
 import ../state/picking
 import ../state/study
-import ../wording { line_name, rate_text }
+import ../wording { line_name, rate_text, week_name }
 
 table headline(answer: Answer) -> Str {
-  :longer          => "Yes, they stay longer"
-  :shorter         => "No, they leave sooner"
-  :no_clear_change => "No clear change"
-  :too_early       => "Too early to say"
+  :longer             => "Yes, they stay longer"
+  :shorter            => "No, they leave sooner"
+  :perhaps_longer(_)  => "Perhaps they stay longer"
+  :perhaps_shorter(_) => "Perhaps they leave sooner"
+  :no_clear_change    => "No clear change"
+  :too_early          => "Too early to say"
 }
 
 table verdict(axis: Axis) -> Str {
@@ -57,20 +59,24 @@ pub view Answers() {
 }
 
 view TrendAnswer() {
-  live answer = study.comparison.answer()
-
   <div id="answer" class="panel finding" role="status">
     <span class="verdict">"Do newer users stay longer?"</span>
-    <strong>{headline(@answer)}</strong>
+    <strong>{headline(study.answer)}</strong>
     <span class="caption">
-      if @answer == :too_early {
+      if study.answer == :too_early {
         "Too few cohorts can be compared at week {study.comparison.age} yet."
       } else {
         "In their week {study.comparison.age}, {rate_text(study.comparison.newer.tally)} of newer users "
         "{study.returning.phrase}, against {rate_text(study.comparison.older.tally)} of older ones."
+        if study.answer.doubt() is some(doubt) { " {explain_doubt(doubt)}" }
       }
     </span>
   </div>
+}
+
+fn explain_doubt(doubt: Absence) -> Text {
+  rates = "{rate_text(doubt.newer)} against {rate_text(doubt.older)}"
+  "Without the {week_name(doubt.cohort)} cohort it's {rates}, which isn't enough to say so."
 }
 
 fn explain_dip(dip: Evidence) -> Text {

@@ -43,7 +43,11 @@ view Method() {
   <h3>"Newer and older users"</h3>
   <p>
     "The cohorts that have finished the same age are split into two halves. Blamed cohorts, "
-    "blamed weeks and unattributed dips are left out, so that they don't pass for a trend. In a "
-    "small group, a bad cohort can go unnoticed and tilt the answer."
+    "blamed weeks and unattributed dips are left out, so that they don't pass for a trend."
+  </p>
+  <p>
+    "A Yes or a No needs a gap of three standard errors, which chance seldom gives, and the gap "
+    "must still be that clear without any one cohort. If a clear gap rests on one, the answer is "
+    "Perhaps, and names the cohort whose absence weakens it most."
   </p>
 }

@@ -7,3 +7,10 @@ test "the help gives the rule for dips, and lists the shortcuts" with test_tabs 
   tab.click("Close")
   expect tab.count(css("dialog")) == 0
 }
+
+test "the help says that one cohort can't decide the answer" with test_tabs {
+  tab = open_tab("/")
+  tab.click("How it works")
+  expect tab.has_text(css("dialog"), "must still be that clear without any one cohort")
+  expect tab.has_text(css("dialog"), "the answer is Perhaps, and names the cohort")
+}
