@@ -8,6 +8,7 @@ line { stroke: var(--series); stroke-linecap: round }
 .rule { stroke: var(--border) }
 circle { fill: var(--series); stroke: var(--card); stroke-width: 1.5 }
 circle:hover { r: 6px }
+.ring { fill: none; stroke: var(--series); pointer-events: none }
 .unfinished { --series: var(--secondary); fill: var(--series) }
 
 .legend { display: flex; flex-wrap: wrap; gap: 2px 14px; margin-bottom: 6px }

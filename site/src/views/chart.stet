@@ -68,6 +68,13 @@ pub view Dot(scale: Scale, mark: Mark, name: Str) {
   />
 }
 
+// Singles out the dot that's drawn for the same mark.
+pub view Ring(scale: Scale, mark: Mark) {
+  percent = mark.tally.percent() else return
+
+  <circle class="ring" cx={scale.x(mark.slot)} cy={scale.y(percent)} r="8"/>
+}
+
 // A flat line at one rate, from the first slot to the last.
 pub view Level(scale: Scale, first: Int, last: Int, tally: Tally) {
   percent = tally.percent() else return

@@ -47,6 +47,31 @@ test "the trend chart, and the answer, follow the age to compare at" {
   expect tab.has_text(css("#answer"), "In their week 8, {newer.to_fixed(1)}% of newer users")
 }
 
+test "the cohort that a Perhaps names has a ring, and stays in its half's line" {
+  (query, name, half, key, rate) = each(
+    (
+      "story=busy&sample=15&returning=shared&start=browsed&days=63",
+      "Sep 28",
+      ".newer",
+      "Newer",
+      3.0,
+    ),
+    ("story=calm&sample=3&returning=wrote&days=119&age=8", "Sep 14", ".older", "Older", 29.1),
+  )
+  tab = open_tab("/?{query}")
+  (ring, dot) = (css("#trend .ring"), css("#trend {half} [data-tip^='{name} cohort']"))
+  for axis in ["cx", "cy"] { expect tab.attribute(ring, axis) == tab.attribute(dot, axis) }
+  expect tab.count(ring) == 1
+  expect tab.texts(css("#trend .legend .decisive")) == ["The answer rests on the {name} cohort"]
+  expect tab.is_visible("{key} {rate.to_fixed(1)}%")
+  expect height_of(tab, "#trend", "{half} line", "y1").is_near(rate, 0.05)
+}
+
+test "no dot has a ring unless the answer is Perhaps" {
+  tab = open_tab("/?{each("story=busy", "story=slide", "story=calm", "days=42")}")
+  expect tab.count(css("#trend circle")) > 0 and tab.count(css(".ring, .decisive")) == 0
+}
+
 test "the shading begins where the finished weeks end" {
   tab = open_tab("/?days=73")  // Nine of 18 ages have a cell, and six of 19 cohorts have a week 4.
   expect tab.attribute(css("#curve rect"), "x") == "50.00%"

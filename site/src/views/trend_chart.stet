@@ -6,7 +6,7 @@ import ../sample/stories { total_weeks }
 import ../state/picking
 import ../state/study
 import ../wording { rate_text, week_name }
-import ./chart { Chart, Dot, Legend, Level, Mark, Scale }
+import ./chart { Chart, Dot, Legend, Level, Mark, Ring, Scale }
 
 live spots = study.counts.spots().filter(spot => spot.age == study.trend_age)
 
@@ -43,11 +43,15 @@ pub view TrendChart() {
       <g class="older"><Cohorts half={study.comparison.older}/></g>
       <g class="newer"><Cohorts half={study.comparison.newer}/></g>
       <g class="left-out"><Dots shown={@left_out}/></g>
+      <DecisiveCohort/>
     </Chart>
     <Legend>
       <span class="older">"Older {rate_text(study.comparison.older.tally)}"</span>
       <span class="newer">"Newer {rate_text(study.comparison.newer.tally)}"</span>
       if not @left_out.is_empty() { <span class="left-out">"In a dip, so left out"</span> }
+      if study.answer.doubt() is some(doubt) {
+        <span class="decisive">"The answer rests on the {week_name(doubt.cohort)} cohort"</span>
+      }
     </Legend>
     <p class="caption">
       "Each dot is a cohort, by the week when it joined. Each line adds up its cohorts' people."
@@ -60,6 +64,14 @@ view Cohorts(half: Half) {
     <Level scale={@scale} first={first.cohort} last={last.cohort} tally={half.tally}/>
   }
   <Dots shown={half.spots}/>
+}
+
+// The ring round the cohort that a Perhaps names.
+view DecisiveCohort() {
+  doubt = study.answer.doubt() else return
+  tally = study.counts.at(Spot { cohort: doubt.cohort, age: study.trend_age }) else return
+
+  <g class="decisive"><Ring scale={@scale} mark={Mark { slot: doubt.cohort, tally }}/></g>
 }
 
 view Dots(shown: List<Spot>) {
