@@ -83,6 +83,8 @@ fn explain_dip(dip: Evidence) -> Text {
   share = "{dip.low_count()} of {dip.readings.size}"
   rates = "{rate_text(dip.actual())} returned, against {rate_text(dip.usual())}"
   match dip.line.axis {
+    :cohort if dip.line.index == 0 => "Low in {share} weeks compared: {rates} in later cohorts. "
+      + "It's the first cohort, so this may be the start of a rise."
     :cohort => "Low in {share} weeks compared: {rates} in nearby cohorts."
     :age => "Low in {share} cohorts compared: {rates} at nearby ages."
     :week => "{share} cohorts compared fell together: {rates} in nearby weeks."

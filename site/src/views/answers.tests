@@ -109,6 +109,17 @@ test "an answer that no one cohort decides has no second sentence" {
   ]
 }
 
+test "only the first cohort's card says that it may be the start of a rise" {
+  tab = open_tab("/?story=busy&sample=4&plan=free&days=105")
+  expect tab.texts(css(".finding.axis-cohort strong, .finding.axis-cohort .caption")) == [
+    "Aug 31 cohort",
+    "Low in 11 of 11 weeks compared: 11.7% returned, against 19.4% in later cohorts. "
+      + "It's the first cohort, so this may be the start of a rise.",
+    "Sep 28 cohort",
+    "Low in 8 of 8 weeks compared: 11.6% returned, against 20.9% in nearby cohorts.",
+  ]
+}
+
 test "a dip is set against the three cohorts on its lower side" {
   (tab, census) = (open_tab("/?story=false_alarm"), census_of(story: :false_alarm))
   usual_returns = [7, 8].map(row => {
