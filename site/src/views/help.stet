@@ -40,6 +40,17 @@ view Method() {
     "still be that short without any two of its cohorts. A cell where two dips cross counts for "
     "neither, so a dip's own rate can differ from its whole line's."
   </p>
+  <h3>"Two estimated rates"</h3>
+  <p>
+    "“All cohorts at the same ages” is an estimate, not a count. It takes all cohorts' rate at each "
+    "selected age, and weighs it by the selection's people at that age."
+  </p>
+  <p>
+    "A dip's usual rate, which follows “against” on its card, is an estimate too. Each cell's people "
+    "get the rate of its lower side: up to three earlier or later cohorts at the same age or, for "
+    "an age, the same cohort a week before or after. That's rounded to whole people in each cell, "
+    "and then added up."
+  </p>
   <h3>"Newer and older users"</h3>
   <p>
     "The cohorts that have finished the same age are split into two halves. Blamed cohorts, "

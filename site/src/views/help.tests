@@ -14,3 +14,17 @@ test "the help says that one cohort can't decide the answer" with test_tabs {
   expect tab.has_text(css("dialog"), "must still be that clear without any one cohort")
   expect tab.has_text(css("dialog"), "the answer is Perhaps, and names the cohort")
 }
+
+test "the help says which two rates are estimates, and how each is made" with test_tabs {
+  tab = open_tab("/")
+  tab.click("How it works")
+  for words in [
+    "“All cohorts at the same ages” is an estimate",
+    "weighs it by the selection's people at that age",
+    "usual rate, which follows “against” on its card, is an estimate",
+    "get the rate of its lower side",
+    "rounded to whole people in each cell",
+  ] {
+    expect tab.has_text(css("dialog"), words)
+  }
+}
