@@ -39,9 +39,14 @@ pub fn Bookmark.from_query(query: fn(Str) -> Text) -> Bookmark {
 }
 
 pub fn Bookmark.address(self) -> Href {
-  (plan, start) = (@audience.plan?.name else "all", @audience.first_week?.name else "all")
+  (plan, start) = audience_words(@audience)
   lines = @selection.lines.map(line => "{line.axis.name}-{line.index}").join(".")
   "?story={@story.name}&sample={@seed}&returning={@returning.name}&plan={plan}&start={start}&days={@days}&age={@trend_age}&lines={lines}"
+}
+
+// The words for a plan and a first week, in an address and in a download.
+pub fn audience_words(audience: Audience) -> (Text, Text) {
+  (audience.plan?.name else "all", audience.first_week?.name else "all")
 }
 
 fn read_selection(text: Str) -> Selection {

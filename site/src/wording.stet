@@ -16,7 +16,9 @@ pub fn day_name(day: Int) -> Text { format_day("%a, %b %-d", day) }
 // A week goes by its Monday, as in "Sep 7".
 pub fn week_name(week: Int) -> Text { format_day("%b %-d", 7 * week) }
 
-pub fn iso_week_name(week: Int) -> Text { format_day("%F", 7 * week) }
+pub fn iso_day_name(day: Int) -> Text { format_day("%F", day) }
+
+pub fn iso_week_name(week: Int) -> Text { iso_day_name(7 * week) }
 
 pub fn line_name(line: Line) -> Text {
   match line.axis {

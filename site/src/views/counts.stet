@@ -5,11 +5,12 @@ import fields
 import icons { Icon }
 import extra/data_table
 import widgets/dialog { Dialog }
+import ../bookmark { audience_words }
 import ../rules/grid { Spot }
 import ../rules/tally { Tally }
 import ../state/figures
 import ../state/study
-import ../wording { iso_week_name, rate_text, week_name }
+import ../wording { iso_day_name, iso_week_name, rate_text, week_name }
 
 data Count { cohort: Int, age: Int, week: Int, returned: Int, people: Int }
 Count is fields.Fields
@@ -26,8 +27,13 @@ fn count_at(spot: Spot) -> Count? {
 }
 
 fn download(counts: [Count]) {
+  (plan, first_week) = audience_words(study.audience)
+  last_day = iso_day_name(study.days - 1)
   var writer = csv.Writer.for_programs(',')
-  writer.write_row(["cohort", "weeks_since_joining", "calendar_week", "returned", "people"])
+  writer.write_row([
+    "cohort", "weeks_since_joining", "calendar_week", "returned", "people",
+    "story", "sample", "returning", "plan", "first_week", "data_through",
+  ])
   for row in counts {
     writer.write_row([
       iso_week_name(row.cohort),
@@ -35,6 +41,12 @@ fn download(counts: [Count]) {
       iso_week_name(row.week),
       "{row.returned}",
       "{row.people}",
+      study.story.name,
+      "{study.seed}",
+      study.returning.name,
+      plan,
+      first_week,
+      last_day,
     ])
   }
 

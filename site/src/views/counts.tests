@@ -22,10 +22,29 @@ test "the table and the download list the selected cells, which add up to the ra
 
   tab.click("Download CSV")
   expect tab.downloads()[0].text().lines() == [
-    "cohort,weeks_since_joining,calendar_week,returned,people",
-    "2026-08-31,2,2026-09-14,{first.0},{first.1}",
-    "2026-09-07,1,2026-09-14,{second.0},{second.1}",
+    "cohort,weeks_since_joining,calendar_week,returned,people,story,sample,returning,plan,first_week,data_through",
+    "2026-08-31,2,2026-09-14,{first.0},{first.1},busy,1,opened,all,all,2027-01-07",
+    "2026-09-07,1,2026-09-14,{second.0},{second.1},busy,1,opened,all,all,2027-01-07",
   ]
+}
+
+test "a download says what it counts, and follows the choices as they change" {
+  tab = open_tab("/?story=slide&sample=2&returning=wrote&plan=plus&days=45&lines=week-2")
+  tab.click("See the counts")
+  tab.click("Download CSV")
+  expect tab.downloads()[0].name == "retention-wrote.csv"
+  expect tab.downloads()[0].text().lines() == [
+    "cohort,weeks_since_joining,calendar_week,returned,people,story,sample,returning,plan,first_week,data_through",
+    "2026-08-31,2,2026-09-14,80,148,slide,2,wrote,plus,all,2026-10-14",
+    "2026-09-07,1,2026-09-14,106,170,slide,2,wrote,plus,all,2026-10-14",
+  ]
+
+  tab.click("Close")
+  tab.click("Remove Plus")
+  tab.click(css(".group", text: "Only looked"))
+  tab.click("See the counts")
+  tab.click("Download CSV")
+  expect tab.downloads()[1].text().lines()[1].ends_with(",slide,2,wrote,all,browsed,2026-10-14")
 }
 
 test "Escape closes the table, and leaves the selection" {
