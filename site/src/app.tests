@@ -1,4 +1,4 @@
-import test_tabs { css, open_tab }
+import test_tabs { BrowserTab, css, open_tab }
 
 with test_tabs
 
@@ -21,6 +21,27 @@ test "the triangle stays put as the findings change" {
     tab.type("Data through", days)
     expect tab.bounding_box(css("#place_0_1")) == before
   }
+}
+
+test "the triangle stays put for the longest cards: a Perhaps, and a blamed first cohort" {
+  set_time_limit(120s)
+  (query, days, card) = each(
+    ("story=slide&sample=8&returning=regular&plan=free&start=browsed&age=2", "42", "Perhaps"),
+    ("sample=15&returning=shared&start=browsed", "63", "Perhaps they leave sooner"),
+    ("sample=4&plan=free", "105", "It's the first cohort"),
+  )
+  tab = open_tab("/?{query}&days=1")
+  before = tops_of_triangle(tab)
+  tab.type("Data through", days)
+  expect tab.has_text(css(".answers"), card)
+  expect tops_of_triangle(tab) == before
+}
+
+fn tops_of_triangle(tab: BrowserTab) -> List<F64> {
+  [360, 600, 760, 1101, 1280, 1920].map(width => {
+    tab.resize(width, 700)
+    tab.bounding_box(css(".workbench")).y
+  })
 }
 
 test "nothing that someone does at random breaks the page" {

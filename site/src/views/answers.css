@@ -1,4 +1,4 @@
-.answers { display: grid; grid-template-columns: minmax(16rem, 1fr) minmax(0, 3fr); gap: 12px }
+.answers { display: grid; grid-template-columns: minmax(19rem, 1fr) minmax(0, 3fr); gap: 12px }
 
 /* The cards keep to one row of one height, so the triangle stays put as they come and go. */
 .findings { display: grid; grid-auto-flow: column; grid-auto-columns: minmax(13.5rem, 1fr); gap: 12px; overflow-x: auto }
@@ -10,7 +10,7 @@
   grid-template-columns: minmax(0, 1fr);
   align-content: start;
   gap: 2px;
-  min-height: 7.4rem;
+  min-height: 9.7rem;
   padding: 11px 14px 6px;
   text-align: start;
   white-space: normal;
@@ -26,6 +26,7 @@ strong { font: 700 1.2rem/1.25 var(--font-heading) }
 
 #answer { --muted-foreground: #d3f0ea; border-color: transparent; background: #0c4f4a; color: white }
 #answer strong { font-size: 1.5rem; line-height: 1.1 }
+#answer strong.perhaps { font-size: 1.25rem }
 
 .shortfalls { position: absolute; inset: 14px 14px auto auto; display: flex; justify-content: end; gap: 1px; width: 68px; height: 34px }
 .shortfalls > span { flex: 0 1 8px; background: linear-gradient(to top, var(--axis) var(--filled), color-mix(in oklab, var(--axis) 18%, transparent) 0) }
@@ -36,5 +37,5 @@ strong { font: 700 1.2rem/1.25 var(--font-heading) }
 
 @media (max-width: 700px) {
   .answers { grid-template-columns: minmax(0, 1fr) }
-  #answer { min-height: 0; padding-bottom: 11px }
+  #answer { min-height: 8.7rem; padding-bottom: 11px }
 }

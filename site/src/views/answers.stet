@@ -61,7 +61,7 @@ pub view Answers() {
 view TrendAnswer() {
   <div id="answer" class="panel finding" role="status">
     <span class="verdict">"Do newer users stay longer?"</span>
-    <strong>{headline(study.answer)}</strong>
+    <strong class.perhaps={study.answer.doubt() is not none}>{headline(study.answer)}</strong>
     <span class="caption">
       if study.answer == :too_early {
         "Too few cohorts can be compared at week {study.comparison.age} yet."
