@@ -59,7 +59,10 @@ It's proved that:
 
 - Every cohort in the older half joined before every one in the newer half, and none counts twice. The halves have equally many, or the newer has one more.
 - Between them they have every cohort that has finished the age, except where that cell has nobody, or is in a blamed cohort, a blamed week or an unattributed dip. Each half's rate adds up its cells.
-- It's too early exactly when the older half has fewer than two cohorts. Otherwise the answer is yes or no exactly when the gap comes to three standard errors. A yes always has the higher rate in the newer half, and a no the lower.
+- It's too early exactly when the older half has fewer than two cohorts. Otherwise the answer is Yes, No or Perhaps exactly when the gap comes to three standard errors. "Stay longer" always has the higher rate in the newer half, and "leave sooner" the lower.
+- Such a gap is a Yes or a No exactly when it's still three standard errors, in the same direction, without any one cohort. So no cohort's absence could level or reverse the rates of a Yes or a No.
+- A Perhaps names a cohort of the two halves, and each rate without it adds up the whole counts of that half's other cohorts.
+- No cohort's absence leaves fewer standard errors in the answer's direction than the named one's, to within a billionth, and every earlier cohort's leaves more.
 
 The size of a standard error is only tested.
 
@@ -80,7 +83,7 @@ Nothing about what's drawn is proved, nor that the page hands your choices to th
 - So a dip has to stand out from its neighbors. A lasting drop at some age isn't called one, week 1 can't be blamed as an age, and within one plan or kind of first week a dip is often missed.
 - Newer users "stay longer" when the newer half of the cohorts is three standard errors above the older half at one age, and "leave sooner" when it's as far below. Blamed cohorts, blamed weeks and unattributed dips are left out of that comparison.
 - One cohort may not decide a Yes or a No. Each cohort of the two halves is left out in turn, with the others staying in their own halves. Unless the gap is still three standard errors in the same direction every time, the answer is "Perhaps".
-- A Perhaps names the cohort whose absence leaves the fewest standard errors in its direction, and gives both rates without it. A reversed gap counts as fewer than none, and a tie goes to the earliest cohort. That cohort's dot has a ring in "Older and newer cohorts", and stays in its half's line.
+- A Perhaps names the cohort whose absence leaves the fewest standard errors in its direction, and gives both rates without it. A reversed gap counts as fewer than none, and a tie, to within a billionth, goes to the earliest cohort. That cohort's dot has a ring in "Older and newer cohorts", and stays in its half's line.
 - Two rates are estimates and not sums of real counts, so that they compare like ages. "All cohorts at the same ages" and a dip's usual rate both weigh other cells' rates by these cells' people. The help says so.
 - Each row of a download ends with what it counts: `story`, `sample`, `returning`, `plan` and `first_week` in the address's words, with `all` where no group is chosen, and then `data_through`, the page's "Data through" day.
 

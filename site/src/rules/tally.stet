@@ -54,6 +54,7 @@ pub proof fn below_the_nearest_is_below(whole: Int, numerator: Int, denominator:
 // How many standard errors this rate is above the other, by the usual test of two proportions.
 // Chance alone seldom gives more than two or three.
 pub fn Tally.errors_above(self, other: Tally) -> F64 {
+  claim result.is_finite()
   claim if result > 0.0 { @is_above(other) }
   claim if result < 0.0 { other.is_above(self) }
 

@@ -54,6 +54,15 @@ pub fn Trend.new(triangle: Triangle, age: Int, findings: Findings) -> Trend {
       == (spot.age == age and triangle.has_rate(spot) and not is_left_out(spot, findings))
   }
 
+  // Each of their cohorts is left out in turn, from the earliest, and the others' counts are added
+  // up.
+  claim result.absences.map(absence => absence.cohort)
+    == (result.older.spots + result.newer.spots).map(spot => spot.cohort)
+  claim every absence in result.absences {
+    adds_up_the_others(absence.older, triangle, result.older.spots, absence.cohort)
+      and adds_up_the_others(absence.newer, triangle, result.newer.spots, absence.cohort)
+  }
+
   column = List.filled_by(triangle.weeks(), cohort => Spot { cohort, age })
   prove every spot: Spot {
     if spot.age == age and is_finished(spot, triangle.days) { column[spot.cohort] == spot }
@@ -95,7 +104,20 @@ fn half(triangle: Triangle, spots: [Spot]) -> Half {
 }
 
 fn Half.without(self, cohort: Int, triangle: Triangle) -> Tally {
+  claim adds_up_the_others(result, triangle, @spots, cohort)
+
   triangle.combined(@spots.filter(spot => spot.cohort != cohort))
+}
+
+pub spec fn adds_up_the_others(
+  tally: Tally,
+  triangle: Triangle,
+  spots: [Spot],
+  cohort: Int,
+) -> Bool {
+  others = spots.filter(spot => spot.cohort != cohort)
+  tally.returned == others.sum(spot => triangle.at(spot)?.returned else 0)
+    and tally.people == others.sum(spot => triangle.at(spot)?.people else 0)
 }
 
 pub fn Trend.answer(self) -> Answer {
@@ -109,6 +131,27 @@ pub fn Trend.answer(self) -> Answer {
   // The answer never points against the two halves' rates, which are shown beside it.
   claim if result is :longer | :perhaps_longer(_) { @newer.tally.is_above(@older.tally) }
   claim if result is :shorter | :perhaps_shorter(_) { @older.tally.is_above(@newer.tally) }
+
+  // A yes or a no is still three standard errors without any one cohort.
+  claim every absence in @absences {
+    (if result == :longer { lead(absence) >= 3.0 })
+      and if result == :shorter { lead(absence) <= -3.0 }
+  }
+
+  // So no cohort's absence could level the two rates, or turn them round.
+  claim every absence in @absences {
+    (if result == :longer { absence.newer.is_above(absence.older) })
+      and if result == :shorter { absence.older.is_above(absence.newer) }
+  }
+
+  // A perhaps names the absence that leaves the fewest standard errors, which are under three.
+  claim if result is :perhaps_longer(named) {
+    lead(named) < 3.0 and is_weakest(named, @absences, :up)
+  }
+
+  claim if result is :perhaps_shorter(named) {
+    lead(named) > -3.0 and is_weakest(named, @absences, :down)
+  }
 
   if @older.spots.size < fewest_in_a_half { return :too_early }
   errors = @newer.tally.errors_above(@older.tally)
@@ -125,19 +168,58 @@ pub fn Trend.answer(self) -> Answer {
   :no_clear_change
 }
 
-type Direction = up | down
+pub type Direction = up | down
+
+// How many standard errors the newer half is ahead by.
+pub spec fn lead(absence: Absence) -> F64 { absence.newer.errors_above(absence.older) }
+
+pub spec fn lead_toward(absence: Absence, direction: Direction) -> F64 {
+  match direction {
+    :up => lead(absence)
+    :down => -lead(absence)
+  }
+}
+
+// None leaves fewer standard errors, to within a billionth, and every earlier one leaves more.
+pub spec fn is_weakest(named: Absence, absences: [Absence], direction: Direction) -> Bool {
+  left = lead_toward(named, direction)
+  (every other in absences { left - 1e-9 <= lead_toward(other, direction) })
+    and any index, absence in absences {
+      absence == named
+        and every earlier in 0..index { left < lead_toward(absences[earlier], direction) }
+    }
+}
 
 // The standard errors that are left in this direction, which are below zero if the gap is reversed.
 fn Absence.errors(self, direction: Direction) -> F64 {
+  claim result.is_finite() and result == lead_toward(self, direction)
+
   above = @newer.errors_above(@older)
   if direction == :up { above } else { -above }
 }
 
 // Of the absences that leave no clear gap, the first to leave the fewest standard errors.
 fn worst_doubt(absences: [Absence], direction: Direction) -> Absence? {
-  doubts = absences.filter(absence => absence.errors(direction) < clear_errors)
-  worst = try doubts.min_by(doubt => doubt.errors(direction))
-  doubts.first_where(doubt => doubt.errors(direction) - rounding <= worst.errors(direction))
+  claim (result is none) == every absence in absences { lead_toward(absence, direction) >= 3.0 }
+  claim if result is some(named) {
+    lead_toward(named, direction) < 3.0 and is_weakest(named, absences, direction)
+  }
+
+  absences[try find_least_clear(absences.map(absence => absence.errors(direction)))]
+}
+
+fn find_least_clear(gaps: [F64]) -> Int? {
+  proved require every gap in gaps { gap.is_finite() }
+  claim (result is none) == every gap in gaps { gap >= 3.0 }
+  claim if result is some(index) {
+    0 <= index < gaps.size
+      and gaps[index] < 3.0
+      and (every gap in gaps { gaps[index] - 1e-9 <= gap })
+      and every earlier in 0..index { gaps[index] < gaps[earlier] }
+  }
+
+  fewest = try gaps.min()
+  gaps.find_where(gap => gap < clear_errors and gap - rounding <= fewest)
 }
 
 pub fn Answer.doubt(self) -> Absence? {
