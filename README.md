@@ -15,6 +15,31 @@ It's written in Stet, and has no server. Stet's pages are experimental, and this
     stet test           # runs the tests, some of which need Chromium
     stet release        # writes the site to site/dist
 
+## Your own log
+
+"Open a log" reads UTF-8 CSV, as a spreadsheet or a database exports it. "Example log" downloads the current story in this form, with everyone and every day.
+
+    user,date,event,plan
+    u1,2026-03-04,joined,Pro
+    u1,2026-03-05,wrote,
+    u1,2026-03-09T08:15:00Z,searched,
+
+- **The form.** The headings include `user`, `date`, `event` and `plan`, in any order. Other columns, blank lines and spaces around values are ignored. Headings and events match in any case, and users and plans exactly. Any time after a date, following a space or T, is ignored.
+- **People.** A `joined` row gives a user's cohort and plan for good, and plans on other rows are ignored. Their first week is the furthest of `wrote`, `imported` and `invited`, in that order, that they did by the Sunday of their joining week. Every row counts as opening the app that day, and `wrote` and `shared` also count as those.
+- **Dates.** An export usually stops partway through a day, so the data ends the day before the log's latest date. The first cohort is the week of the earliest joining.
+- **Rows left out.** A notice counts each under the first reason that fits: it's on the latest date, its user has no `joined` row, or it's dated before its user joined.
+- **A log is refused at its first faulty line** for a missing heading, broken quoting, the wrong number of values, an empty user or event, or an impossible date. So it is for a `joined` row with no plan, with a seventh plan, or whose date or plan differs from that user's earlier one.
+- **Otherwise it's refused,** in this order, if nobody joined before the latest date, if a calendar week between the earliest joining and the latest date has no rows, or if it would have over 53 cohorts.
+- **On the page,** it joins the list of stories, in place of any earlier log. Moving to or from it clears the selection and groups, and shows the last day. It's never sent, stored or put in the address, so a reload forgets it.
+
+Its limits are that time zones are ignored, nobody changes plan, and a date that's only a few days too late goes unnoticed.
+
+These must always hold:
+
+- Reordering a log's rows, or repeating any, never changes a count of people, a rate or a finding.
+- No week has a rate unless the log has a date after its Sunday.
+- A refused log changes nothing but the message.
+
 ## The rules, and what's proved
 
 The proofs cover the functions in rules/, for calls that return. They don't rule out an overflow on absurdly large numbers. What a function requires of its arguments, such as a cohort for each finished week, is checked at run time wherever it isn't proved.
@@ -73,11 +98,11 @@ Nothing about what's drawn is proved, nor that the page hands your choices to th
 ## Where the brief was silent
 
 - Weeks run from Monday to Sunday. The week of joining has no return rate. A week under way shows its count so far, but never a rate.
-- A rate over several ages counts a person once for each week, which the page calls person-weeks. "Share of people" counts them once.
+- A rate over several ages counts a person once for each week, which the page calls person-weeks. "Share of people" counts them once, and its black ticks, which have a key, are the shares in all cohorts.
 - Selected lines of one kind add up, and lines of different kinds narrow each other.
 - A cell's usual count comes from the lower of its two sides: up to three cohorts each way at the same age or, when an age is being judged, the same cohort a week each way. A side adds up its finished cells that aren't on another blamed line. A cell with people in it can be compared if either side has anybody, or for an age, if both do. The usual count is rounded to whole people before it's added up.
 - A line is blamed when at least three of its cells, and most of those compared, are low, and together they're 15% and three standard errors short. Cells that are 25% and 3.5 standard errors short, but on no blamed line, are reported as not attributed. The first cohort has only one side, so it has to be 20 points further short.
-- A blamed first cohort's card sets it against "later cohorts", and says that this may be the start of a rise.
+- A blamed first cohort's card sets it against "later cohorts", and says that this may be the start of a rise. A blamed week's sets it against "nearby cohorts at the same ages".
 - A calendar week also has to be 15% and 1.5 standard errors short without any two of its cohorts.
 - A line that's suspected and then cleared gives its cells back, and the rest are judged again. If that clears them all, the strongest that's a dip by itself is blamed.
 - So a dip has to stand out from its neighbors. A lasting drop at some age isn't called one, week 1 can't be blamed as an age, and within one plan or kind of first week a dip is often missed.
