@@ -23,12 +23,13 @@ test "the triangle stays put as the findings change" {
   }
 }
 
-test "the triangle stays put for the longest cards: a Perhaps, and a blamed first cohort" {
+test "the triangle stays put for the longest cards: a Perhaps, a first cohort and a week" {
   set_time_limit(120s)
   (query, days, card) = each(
     ("story=slide&sample=8&returning=regular&plan=free&start=browsed&age=2", "42", "Perhaps"),
     ("sample=15&returning=shared&start=browsed", "63", "Perhaps they leave sooner"),
     ("sample=4&plan=free", "105", "It's the first cohort"),
+    ("returning=shared", "130", "in nearby cohorts at the same ages"),
   )
   tab = open_tab("/?{query}&days=1")
   before = tops_of_triangle(tab)

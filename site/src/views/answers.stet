@@ -87,7 +87,7 @@ fn explain_dip(dip: Evidence) -> Text {
       + "It's the first cohort, so this may be the start of a rise."
     :cohort => "Low in {share} weeks compared: {rates} in nearby cohorts."
     :age => "Low in {share} cohorts compared: {rates} at nearby ages."
-    :week => "{share} cohorts compared fell together: {rates} in nearby weeks."
+    :week => "{share} cohorts compared fell together: {rates} in nearby cohorts at the same ages."
   }
 }
 

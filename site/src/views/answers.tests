@@ -38,6 +38,13 @@ test "a dip's own rate leaves out the cells where other dips cross it" {
   )
 }
 
+test "a blamed week is set against nearby cohorts at the same ages" {
+  expect open_tab("/").texts(css(".finding.axis-week .caption")) == [
+    "10 of 10 cohorts compared fell together: "
+      + "21.0% returned, against 33.1% in nearby cohorts at the same ages.",
+  ]
+}
+
 test "two cohorts that fall together aren't called a calendar week" {
   tab = open_tab("/")
   tab.type("Story", "A false alarm")

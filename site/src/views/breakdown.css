@@ -1,4 +1,4 @@
-section { display: grid; align-content: space-between; padding-inline: 10px; padding-bottom: 10px }
+section { display: grid; align-content: space-between; padding-inline: 10px; padding-bottom: 6px }
 
 .line {
   display: grid;
@@ -23,3 +23,7 @@ button.line[aria-pressed="true"] { background: var(--selected); box-shadow: inse
 .track { position: relative; height: 7px; border-radius: 2px; background: var(--secondary) }
 .fill { position: absolute; inset-block: 0; left: 0; border-radius: 2px; background: var(--fill); transition: width 0.25s }
 .tick { position: absolute; inset-block: -2px; width: 2px; margin-left: -1px; background: var(--foreground); transition: left 0.25s }
+
+/* This keeps its room while there are no ticks, so that a selection doesn't move the bars. */
+.tick-key { min-height: 1lh; padding-inline: 6px }
+.tick-key > span::before { content: ""; display: inline-block; width: 2px; height: 11px; margin-inline-end: 6px; background: var(--foreground); vertical-align: -1px }

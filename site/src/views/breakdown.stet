@@ -33,6 +33,11 @@ pub view Breakdown(title: Str, groups: List<GroupFigures>, ...section) {
         />
       </button>
     }
+    <p class="caption tick-key">
+      if picking.selected.singles_out_cohorts() and @selected_people > 0 {
+        <span>"Share of people in all cohorts"</span>
+      }
+    </p>
   </section>
 }
 

@@ -59,6 +59,14 @@ test "a cohort's counts, shares and bars are its own, and the ticks are everyone
     .is_near(free.percent((_, age) => age == 1), 0.06)
 }
 
+test "the ticks on the shares have a key whenever they're drawn" {
+  (lines, ticks, keys) =
+    each(("cohort-4", 7, 2), ("week-12", 7, 2), ("", 0, 0), ("age-3", 0, 0), ("week-18", 0, 0))
+  tab = open_tab("/?lines={lines}")
+  expect tab.count(css(".share .tick")) == ticks
+  expect tab.texts(css(".tick-key span")) == List.filled(keys, "Share of people in all cohorts")
+}
+
 test "a group filters the triangle and the other chart, until its chip is removed" {
   (tab, census) = (open_tab("/"), census_of())
   team = census.only(one => one.plan == :team)
