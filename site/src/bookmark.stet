@@ -2,9 +2,9 @@
 // thing.
 import ./rules/audience { Audience }
 import ./rules/grid { Axis, Line }
-import ./rules/people { FirstWeek, Plan, Returning }
+import ./rules/people { FirstWeek, Returning }
 import ./rules/selection { Selection }
-import ./sample/stories { Story, total_days, total_weeks }
+import ./sample/stories { Story, StoryPlan, total_days, total_weeks }
 
 // The ages at which older and newer cohorts can be compared.
 pub const trend_ages = [1, 2, 4, 8, 12]
@@ -29,7 +29,7 @@ pub fn Bookmark.from_query(query: fn(Str) -> Text) -> Bookmark {
     seed: u32.of(query("sample").to_int() else -1) else usual.seed,
     returning: Returning.from_name(query("returning")) else usual.returning,
     audience: Audience {
-      plan: Plan.from_name(query("plan")),
+      plan: StoryPlan.from_name(query("plan"))?.label,
       first_week: FirstWeek.from_name(query("start")),
     },
     days: DaysKnown.of(query("days").to_int() else 0) else usual.days,
@@ -44,9 +44,10 @@ pub fn Bookmark.address(self) -> Href {
   "?story={@story.name}&sample={@seed}&returning={@returning.name}&plan={plan}&start={start}&days={@days}&age={@trend_age}&lines={lines}"
 }
 
-// The words for a plan and a first week, in an address and in a download.
+// The words for a story's plan and a first week, in an address and in a download.
 pub fn audience_words(audience: Audience) -> (Text, Text) {
-  (audience.plan?.name else "all", audience.first_week?.name else "all")
+  plan = StoryPlan.all.first_where(plan => audience.plan == plan.label)
+  (plan?.name else "all", audience.first_week?.name else "all")
 }
 
 fn read_selection(text: Str) -> Selection {

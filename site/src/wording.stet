@@ -1,13 +1,11 @@
 // How dates, rates and lines are written, so that every part of the page writes them alike.
-import time
 import zone
 import ./rules/grid { Axis, Line }
 import ./rules/tally { Tally }
-
-const first_monday = time.Date { year: 2026, month: 8, day: 31 }
+import ./state/study
 
 fn format_day(pattern: Str, day: Int) -> Text {
-  date = first_monday.plus_days(day) else panic("a story lasts only a few months")
+  date = study.first_monday.plus_days(day) else panic("a story lasts only a few months")
   zone.format(pattern, date.start_of_day())
 }
 
@@ -58,6 +56,5 @@ pub fn short_rate_text(tally: Tally) -> Text {
 
 expect short_rate_text(Tally { returned: 1, people: 300 }) == "<1"
 expect short_rate_text(Tally { returned: 0, people: 300 }) == "0"
-expect week_name(18) == "Jan 4"
 expect rate_text(Tally { returned: 2, people: 3 }) == "66.7%"
 expect rate_text(Tally { returned: 0, people: 0 }) == "–"

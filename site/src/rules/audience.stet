@@ -5,7 +5,7 @@ pub type Group = plan(Plan) | first_week(FirstWeek)
 
 pub fn Group.label(self) -> Text {
   match self {
-    :plan(plan) => plan.label
+    :plan(plan) => plan
     :first_week(first_week) => first_week.label
   }
 }

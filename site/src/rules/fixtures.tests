@@ -11,7 +11,7 @@ pub fn week(index: Int) -> Line { Line { axis: :week, index } }
 pub fn cohort_of(
   size: Int,
   returned: [Int],
-  plan: Plan = :free,
+  plan: Plan = "Free",
   first_week: FirstWeek = :browsed,
 ) -> Cohort {
   List.filled_by(size, number => Person {

@@ -1,10 +1,7 @@
 // The app's users, what they did, and what counts as coming back.
 
-pub table Plan | label: Str {
-  free         | "Free"
-  plus         | "Plus"
-  team         | "Team"
-}
+// A plan goes by its name, since each app has its own.
+pub type Plan = Text
 
 // The furthest step that someone took in the week when they joined.
 pub table FirstWeek | label: Str {

@@ -1,5 +1,5 @@
 fn person_with(activity: Activity) -> Person {
-  Person { plan: :free, first_week: :browsed, weekday_joined: 0, later_weeks: [activity] }
+  Person { plan: "Free", first_week: :browsed, weekday_joined: 0, later_weeks: [activity] }
 }
 
 fn ways_returned(activity: Activity, days: Int = 7) -> List<Returning> {

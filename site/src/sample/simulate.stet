@@ -1,8 +1,18 @@
 // Makes up the people of a note-taking app, and what they do each day.
 import random { Rng }
 import ../rules/grid { Spot }
-import ../rules/people { Activity, Cohort, FirstWeek, Person, Plan }
-import ./stories { Mishap, Plot, total_weeks }
+import ../rules/history { History }
+import ../rules/people { Activity, Cohort, FirstWeek, Person }
+import ./stories { Mishap, Plot, StoryPlan, first_monday, total_days, total_weeks }
+
+pub fn history_of(plot: Plot, seed: Int) -> History {
+  History {
+    first_monday,
+    days: total_days,
+    plans: StoryPlan.all.map(plan => plan.label),
+    cohorts: simulate(plot, seed),
+  }
+}
 
 // The same plot and seed always give the same people.
 pub fn simulate(plot: Plot, seed: Int) -> List<Cohort> {
@@ -29,7 +39,7 @@ fn simulate_cohort(plot: Plot, seed: Int, cohort: Int) -> Cohort {
 fn simulate_person(edit rng: Rng, plot: Plot, cohort: Int, keenness: F64) -> Person {
   first_week =
     FirstWeek.all[pick(edit rng, [0.36 / keenness, 0.34, 0.17 * keenness, 0.13 * keenness])]
-  plan = Plan.all[pick(edit rng, plan_weights(first_week))]
+  plan = StoryPlan.all[pick(edit rng, plan_weights(first_week))]
   risk = first_week_risk(first_week) * plan_risk(plan) / keenness.sqrt()
   habit = 0.16 + 0.5 * rng.float()
 
@@ -46,7 +56,7 @@ fn simulate_person(edit rng: Rng, plot: Plot, cohort: Int, keenness: F64) -> Per
     )
   }
 
-  Person { plan, first_week, weekday_joined: rng.below(7), later_weeks }
+  Person { plan: plan.label, first_week, weekday_joined: rng.below(7), later_weeks }
 }
 
 // `habit` is the chance of a visit on each day, and `sharing` the chance that a visit has a share.
@@ -62,7 +72,7 @@ fn simulate_week(edit rng: Rng, habit: F64, sharing: F64) -> Activity {
   activity
 }
 
-fn share_kept_away(mishap: Mishap, spot: Spot, plan: Plan) -> F64 {
+fn share_kept_away(mishap: Mishap, spot: Spot, plan: StoryPlan) -> F64 {
   match mishap {
     :paywall(age) if spot.age == age and plan == :free => 0.65
     :outage(week) if spot.week() == week => 0.42
@@ -92,13 +102,13 @@ table first_week_risk(first_week: FirstWeek) -> F64 {
   :invited  => 0.22
 }
 
-table plan_risk(plan: Plan) -> F64 {
+table plan_risk(plan: StoryPlan) -> F64 {
   :free => 1.1
   :plus => 0.75
   :team => 0.55
 }
 
-table sharing_habit(plan: Plan) -> F64 {
+table sharing_habit(plan: StoryPlan) -> F64 {
   :free => 0.15
   :plus => 0.22
   :team => 0.4

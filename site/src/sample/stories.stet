@@ -1,10 +1,18 @@
 // What happens to the made-up app. Only the simulation reads a plot. The analysis never sees one,
 // so it has to find each mishap from the counts.
 import random
+import time
 
 // Each story covers 18 whole weeks, and then Monday to Thursday of one more.
 pub const total_weeks = 19
 pub const total_days = 130
+pub const first_monday = time.Date { year: 2026, month: 8, day: 31 }
+
+pub table StoryPlan | label: Str {
+  free              | "Free"
+  plus              | "Plus"
+  team              | "Team"
+}
 
 pub table Story | label: Str {
   busy          | "A busy autumn"

@@ -1,6 +1,6 @@
 // The figures for whatever is selected.
 import ../rules/audience { Group }
-import ../rules/people { FirstWeek, Plan }
+import ../rules/people { FirstWeek }
 import ../rules/selection { Selection }
 import ../rules/summary { Summary }
 import ../rules/triangle { Triangle }
@@ -12,7 +12,7 @@ pub data GroupFigures { group: Group, selected: Summary, overall: Summary }
 pub live selected = Summary(study.counts, picking.selected)
 
 // Counting is the slow part, so it's kept apart from the selection, which changes during a drag.
-live plan_counts = Plan.all.map(plan => count_group(:plan(plan)))
+live plan_counts = study.plans.map(plan => count_group(:plan(plan)))
 live first_week_counts = FirstWeek.all.map(first_week => count_group(:first_week(first_week)))
 
 pub live by_plan = @plan_counts.map(((group, counts)) => figures_for(group, counts))

@@ -1,5 +1,4 @@
 // Which activity is being studied, how it's counted, and what that shows.
-import ../bookmark { DaysKnown }
 import ../rules/audience { Group }
 import ../rules/dips { diagnose }
 import ../rules/grid { Spot }
@@ -7,8 +6,8 @@ import ../rules/people { Returning }
 import ../rules/so_far
 import ../rules/trend { Trend }
 import ../rules/triangle { Triangle }
-import ../sample/simulate { simulate }
-import ../sample/stories { Story, total_days }
+import ../sample/simulate { history_of }
+import ../sample/stories { Story }
 import ./address
 
 // A replay begins on the day when the first cell is finished.
@@ -20,7 +19,7 @@ pub var returning = address.saved().returning
 pub var audience = address.saved().audience
 
 // How many whole days of activity are known.
-pub var days = address.saved().days
+pub var days: Size = address.saved().days
 pub var is_playing = false
 
 // The age at which older and newer cohorts are compared.
@@ -30,8 +29,13 @@ pub live plot = @story.plot(@seed)
 
 // These hold the whole story, with the weeks that haven't finished. They're private, so that other
 // files can't make a rate from them, and only get a Triangle or a bare count so far.
-live everyone = simulate(@plot, @seed)
-live cohorts = @audience.among(@everyone)
+live history = history_of(@plot, @seed)
+live cohorts = @audience.among(@history.cohorts)
+
+pub live first_monday = @history.first_monday
+pub live total_days = @history.days
+pub live total_weeks = @history.cohorts.size
+pub live plans = @history.plans
 
 pub live counts = Triangle(@cohorts, @returning, @days)
 pub live findings = diagnose(@counts)
@@ -40,7 +44,7 @@ pub live answer = @comparison.answer()
 
 // A chart follows the other chart's filter but not its own, so that its groups can be compared.
 pub fn counts_for(group: Group) -> Triangle {
-  Triangle(@audience.narrowed_to(group).among(@everyone), @returning, @days)
+  Triangle(@audience.narrowed_to(group).among(@history.cohorts), @returning, @days)
 }
 
 pub fn joined_so_far(cohort: Int) -> Int { so_far.joined(@cohorts, cohort, @days) }
@@ -57,20 +61,20 @@ pub fn toggle_group(group: Group) { @audience = @audience.toggled(group) }
 
 pub fn compare_at(age: Int) { @trend_age = age }
 
-pub fn wind_to(chosen: DaysKnown) {
+pub fn wind_to(chosen: Size) {
   @is_playing = false
   @days = chosen
 }
 
 pub fn play_or_pause() {
-  if @days == total_days { @days = replay_start }
+  if @days == @total_days { @days = replay_start }
   @is_playing = not @is_playing
 }
 
 task play {
   run while @is_playing
 
-  while @days < total_days {
+  while @days < @total_days {
     await sleep(110ms)
     @days += 1
   }

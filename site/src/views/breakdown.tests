@@ -1,11 +1,11 @@
 import test_tabs { BrowserTab, css, open_tab }
 import ../by_hand { Census, census_of }
-import ../rules/people { FirstWeek, Plan }
+import ../rules/people { FirstWeek }
 
 with test_tabs
 
 fn by_plan(census: Census) -> List<Census> {
-  Plan.all.map(plan => census.only(one => one.plan == plan))
+  ["Free", "Plus", "Team"].map(plan => census.only(one => one.plan == plan))
 }
 
 fn by_first_week(census: Census) -> List<Census> {
@@ -69,7 +69,7 @@ test "the ticks on the shares have a key whenever they're drawn" {
 
 test "a group filters the triangle and the other chart, until its chip is removed" {
   (tab, census) = (open_tab("/"), census_of())
-  team = census.only(one => one.plan == :team)
+  team = census.only(one => one.plan == "Team")
   tab.click(css(".group", text: "Team"))
   expect tab.texts(css("td .rate")) == team.cells()
   expect tab.texts(css("#first-week .returned"))
@@ -96,7 +96,7 @@ test "the week under way has no rate anywhere, and adding it to a selection chan
 
 test "a cohort of a few people is measured against the real rate of all cohorts" {
   tab = open_tab("/?plan=team&start=browsed&returning=shared&lines=cohort-16")
-  group = census_of().only(one => one.plan == :team and one.first_week == :browsed)
+  group = census_of().only(one => one.plan == "Team" and one.first_week == :browsed)
   rate = Census { ..group, returning: :shared }.rate((_, age) => age == 1)
   expect tab.texts(css(".benchmark")) == ["All cohorts at the same ages: {rate}"]
 }

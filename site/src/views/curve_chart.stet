@@ -1,17 +1,15 @@
 // How the selection's return rate falls with age, beside that of all cohorts.
 import ../rules/selection { Selection }
 import ../rules/summary { Summary }
-import ../sample/stories { total_weeks }
 import ../state/figures
 import ../state/picking
 import ../state/study
 import ./chart { Chart, Dot, Legend, Mark, Scale, Trace }
 
-const ages = total_weeks - 1
-
+live ages = study.total_weeks - 1
 live overall = marks_of(Summary(study.counts, Selection {}))
 live selected = marks_of(figures.selected)
-live scale = Scale.fitting(ages, (@overall + @selected).map(mark => mark.tally))
+live scale = Scale.fitting(@ages, (@overall + @selected).map(mark => mark.tally))
 
 fn marks_of(summary: Summary) -> List<Mark> {
   summary.curve.map(point => Mark { slot: point.age - 1, tally: point.tally })
@@ -23,7 +21,7 @@ pub view CurveChart() {
     <Chart
       scale={@scale}
       label="Return rate by weeks since joining"
-      ticks={List.filled_by(ages, slot => "{slot + 1}")}
+      ticks={List.filled_by(@ages, slot => "{slot + 1}")}
       unfinished_from={max(0, study.counts.weeks() - 1)}
     >
       <g class="overall"><Trace scale={@scale} marks={@overall}/></g>

@@ -3,7 +3,6 @@ import icons { Icon }
 import ../rules/grid { Axis, Line, Spot }
 import ../rules/places { Place, heading_of }
 import ../rules/so_far
-import ../sample/stories { total_weeks }
 import ../state/picking
 import ../state/study
 import ../wording { line_name, rate_text, short_rate_text, week_name }
@@ -18,7 +17,7 @@ pub view Heatmap() {
           <td class="name"></td>
           <td class="size"></td>
           <td class="handle"></td>
-          <td colspan={total_weeks - 1}>
+          <td colspan={study.total_weeks - 1}>
             "Weeks since joining →"<span class="narrow-only">" (scroll)"</span>
           </td>
         </tr>
@@ -26,7 +25,7 @@ pub view Heatmap() {
           <th class="name">"Joined"</th>
           <th class="size">"People"</th>
           <td></td>
-          for age in 1..total_weeks {
+          for age in 1..study.total_weeks {
             <th scope="col"><Heading line={Line { axis: :age, index: age }}>{age}</Heading></th>
           }
         </tr>
@@ -34,9 +33,9 @@ pub view Heatmap() {
       <tbody>
         <tr class="overall">
           <th scope="row" colspan="3" class="name">"All cohorts"</th>
-          for age in 1..total_weeks { <td>{short_rate_text(study.counts.at_age(age))}</td> }
+          for age in 1..study.total_weeks { <td>{short_rate_text(study.counts.at_age(age))}</td> }
         </tr>
-        for cohort in 0..total_weeks { <Row cohort={cohort}/> }
+        for cohort in 0..study.total_weeks { <Row cohort={cohort}/> }
       </tbody>
     </table>
   </div>
@@ -62,7 +61,7 @@ view Row(cohort: Int) {
         </Heading>
       }
     </td>
-    for age in 1..total_weeks - cohort { <Cell spot={Spot { cohort, age }}/> }
+    for age in 1..study.total_weeks - cohort { <Cell spot={Spot { cohort, age }}/> }
   </tr>
 }
 

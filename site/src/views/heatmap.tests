@@ -19,6 +19,7 @@ test "the week under way has no numbers, and isn't in the row for all cohorts" {
   expect tab.texts(css("td .under-way")) == List.filled(18, "")
   finished = List.filled_by(17, index => census.percent((_, age) => age == index + 1).to_fixed(0))
   expect tab.texts(css(".overall td")) == finished + ["–"]
+  expect tab.texts(css("#cohort-18 .name")) == ["Jan 4"]
   by_thursday = census.cohorts[18].count(one => one.weekday_joined <= 3)
   expect tab.texts(css("#cohort-18 .size")) == ["{by_thursday}+"]
   expect tab.texts(css("#cohort-4 .size")) == [census.cohorts[4].size.with_commas()]

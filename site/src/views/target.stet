@@ -1,8 +1,8 @@
 // A cell or a heading of the triangle, as a button. They share one stop of the Tab key, and the
 // arrows move among them.
 import ../rules/places { Place }
-import ../sample/stories { total_weeks }
 import ../state/picking
+import ../state/study
 
 var tab_stop = Place { row: 0, column: 1 }
 
@@ -20,7 +20,7 @@ fn move_focus(from: Place, event: KeyEvent) {
   if event.alt or event.meta { return }
   (down, right) = arrow_step(event.key) else return
   event.prevent_default()
-  Window.focus("{id_of(from.moved(down, right, total_weeks))}")
+  Window.focus("{id_of(from.moved(down, right, study.total_weeks))}")
 }
 
 pub view Target(place: Place, children: view(), ...button) {

@@ -1,6 +1,5 @@
 // Winds the date back, to show what could have been known on any day.
 import icons { Icon }
-import ../sample/stories { total_days }
 import ../state/study
 import ../wording { day_name }
 
@@ -14,7 +13,7 @@ pub view Timeline() {
       id="date"
       type="range"
       min="1"
-      max={total_days}
+      max={study.total_days}
       aria-valuetext={@last_day}
       value={study.days}
       on.input={study.wind_to(value)}
@@ -24,7 +23,7 @@ pub view Timeline() {
         <Icon name={icons.pause}/>"Pause"
       } else {
         <Icon name={icons.play}/>
-        if study.days == total_days { "Replay" } else { "Play" }
+        if study.days == study.total_days { "Replay" } else { "Play" }
       }
     </button>
   </div>

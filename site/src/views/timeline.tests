@@ -11,7 +11,7 @@ test "a bad week isn't counted, or blamed, until its Sunday is over" {
     expect tab.is_visible(date) and tab.count(css(".finding.axis-week")) == weeks_blamed
     expect tab.texts(css("td .rate")) == then.cells()
     expect tab.texts(css("#selection .total")) == [then.rate((_, _) => true)]
-    free = then.only(one => one.plan == :free)
+    free = then.only(one => one.plan == "Free")
     expect tab.texts(css("#plan .returned"))[0] == free.rate((_, _) => true)
   }
 }

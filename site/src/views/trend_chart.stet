@@ -2,7 +2,6 @@
 import ../bookmark { trend_ages }
 import ../rules/grid { Spot }
 import ../rules/trend { Half }
-import ../sample/stories { total_weeks }
 import ../state/picking
 import ../state/study
 import ../wording { rate_text, week_name }
@@ -16,7 +15,7 @@ live left_out = @spots.filter(
     and not study.comparison.newer.spots.has(spot)
 )
 
-live scale = Scale.fitting(total_weeks, @spots.filter_map(spot => study.counts.at(spot)))
+live scale = Scale.fitting(study.total_weeks, @spots.filter_map(spot => study.counts.at(spot)))
 
 pub view TrendChart() {
   <section id="trend" class="panel">
@@ -33,7 +32,7 @@ pub view TrendChart() {
     <Chart
       scale={@scale}
       label="Each cohort's return rate in its week {study.trend_age}"
-      ticks={List.filled_by(total_weeks, cohort => if cohort % 4 == 0 {
+      ticks={List.filled_by(study.total_weeks, cohort => if cohort % 4 == 0 {
         week_name(cohort)
       } else {
         ""
