@@ -1,0 +1,42 @@
+// The ticket's logs.
+import time
+
+pub const headings = "user,date,event,plan"
+
+pub const march = """
+  user,date,event,plan
+  u1,2026-03-04,joined,Pro
+  u1,2026-03-05,wrote,
+  u1,2026-03-08,invited,
+  u2,2026-03-08,joined,Basic
+  u2,2026-03-09,imported,
+  u3,2026-03-02,opened,
+  u3,2026-03-10,joined,Basic
+  u1,2026-03-09T08:15:00Z,searched,
+  u1,2026-03-11,Wrote,
+  u1,2026-03-15,shared,
+  u2,2026-03-09,opened,
+  u2,2026-03-10,opened,
+  u4,2026-03-12,opened,
+  u3,2026-03-17,wrote,Pro
+  u2,2026-03-22,opened,
+
+  """
+
+// This one's last Sunday is over.
+pub const longer_march = march + "u4,2026-03-23,opened,\n"
+
+pub fn log_of(rows: [Text]) -> Text { "{headings}\n{rows.join("\n")}\n" }
+
+// The same rows, as a spreadsheet with another column might export them.
+pub fn as_spreadsheet(log: Str) -> Text {
+  var text = "\u{feff}Plan,Event,Note,Date,User\r\n"
+  for line in log.lines()[1..] {
+    [user, date, event, plan] = line.split(',').list() else panic("a row has four values")
+    text.add("{plan},{event},\"one, \"\"two\"\"\r\nthree\",{date},{user}\r\n")
+  }
+
+  text
+}
+
+pub fn date(text: Str) -> time.Date { time.Date.parse(text) else panic("that's a date") }
