@@ -1,11 +1,12 @@
 // How dates, rates and lines are written, so that every part of the page writes them alike.
+import time
 import zone
 import ./rules/grid { Axis, Line }
 import ./rules/tally { Tally }
 import ./state/study
 
 fn format_day(pattern: Str, day: Int) -> Text {
-  date = study.first_monday.plus_days(day) else panic("a story lasts only a few months")
+  date = time.Date.from_day_number(study.first_monday + day)
   zone.format(pattern, date.start_of_day())
 }
 

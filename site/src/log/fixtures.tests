@@ -40,3 +40,12 @@ pub fn as_spreadsheet(log: Str) -> Text {
 }
 
 pub fn date(text: Str) -> time.Date { time.Date.parse(text) else panic("that's a date") }
+
+// One new user joins on each Monday, from January 6, 2025.
+pub fn mondays(count: Int) -> Text {
+  log_of(List.filled_by(count, week => "u{week},{days_after("2025-01-06", 7 * week)},joined,Free"))
+}
+
+pub fn days_after(start: Str, days: Int) -> time.Date {
+  date(start).plus_days(days) else panic("that's in the calendar")
+}

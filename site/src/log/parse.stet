@@ -77,8 +77,9 @@ fn Columns.read_row(self, values: [Text]) -> Row {
 }
 
 fn read_day(text: Str) -> DayNumber? {
-  date = text.cut(' ').0.cut('T').0
-  time.Date.parse(date)?.day_number()
+  date = try time.Date.parse(text.cut(' ').0.cut('T').0)
+  if date.year == 0 { return none }  // The calendar begins with the year 1.
+  date.day_number()
 }
 
 fn read_event(name: Str, plan: Str) -> Event {

@@ -31,6 +31,7 @@ test "of two columns with one heading, the first is read" {
 test "a faulty row is refused at its line, though a later one is faulty too" {
   cases: List<(Text, Fault)> = [
     ("u5,2026-02-30,opened,", :impossible_date),
+    ("u5,0000-01-01,opened,", :impossible_date),
     ("u5,,opened,", :impossible_date),
     ("u5,3/10/2026,opened,", :impossible_date),
     ("u5,2026-03-101,opened,", :impossible_date),

@@ -6,7 +6,7 @@ import time
 // Each story covers 18 whole weeks, and then Monday to Thursday of one more.
 pub const total_weeks = 19
 pub const total_days = 130
-pub const first_monday = time.Date { year: 2026, month: 8, day: 31 }
+pub const first_monday = time.Date { year: 2026, month: 8, day: 31 }.day_number()
 
 pub table StoryPlan | label: Str {
   free              | "Free"
