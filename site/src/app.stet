@@ -1,11 +1,13 @@
 import widgets/tooltips { Tooltips }
 import ./state/figures
 import ./state/keys
+import ./state/study
 import ./views/answers { Answers }
 import ./views/breakdown { Breakdown }
-import ./views/controls { ReturningPicker, StoryPicker }
+import ./views/controls { NewSample, ReturningPicker, StoryPicker }
 import ./views/curve_chart { CurveChart }
 import ./views/help { Help }
+import ./views/log { LogButtons, LogMessages }
 import ./views/planted { Planted }
 import ./views/selection_panel { SelectionPanel }
 import ./views/timeline { Timeline }
@@ -18,10 +20,20 @@ view Page() {
       <img src="/icon.svg" alt="" width="36" height="36"/>
       <hgroup>
         <h1>"Retention Cohort Triangle"</h1>
-        <p>"Who comes back to Fernpad, a made-up notes app"</p>
+        if study.shown_log is none {
+          <p>"Who comes back to Fernpad, a made-up notes app"</p>
+        } else {
+          <p>"Who comes back, by your own activity log"</p>
+        }
       </hgroup>
-      <div class="row"><StoryPicker/><Planted/><Help/></div>
+      <div class="row">
+        <StoryPicker/>
+        if study.shown_log is none { <NewSample/><Planted/> }
+        <LogButtons/>
+        <Help/>
+      </div>
     </header>
+    <LogMessages/>
     <div class="settings"><ReturningPicker/><Timeline/></div>
     <Answers/>
     <div class="workbench">

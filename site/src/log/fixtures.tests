@@ -1,4 +1,5 @@
-// The ticket's logs.
+// The ticket's logs, and a way to open one in the page.
+import test_tabs { BrowserTab, becomes_true, css }
 import time
 
 pub const headings = "user,date,event,plan"
@@ -48,4 +49,14 @@ pub fn mondays(count: Int) -> Text {
 
 pub fn days_after(start: Str, days: Int) -> time.Date {
   date(start).plus_days(days) else panic("that's in the calendar")
+}
+
+pub fn start_reading(tab: BrowserTab, name: Str, bytes: [u8]) {
+  tab.add_file(name, "text/csv", bytes)
+  tab.type(css("input[type=file]"), name)
+}
+
+pub fn choose_file(tab: BrowserTab, name: Str, bytes: [u8]) {
+  start_reading(tab, name, bytes)
+  expect becomes_true(10s, () => tab.count(css("#reading")) == 0)
 }

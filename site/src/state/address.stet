@@ -4,24 +4,29 @@ import ../bookmark { Bookmark }
 import ./picking
 import ./study
 
-live current = Bookmark {
-  story: study.story,
-  seed: study.seed,
-  returning: study.returning,
-  audience: study.audience,
-  days: study.days,
-  trend_age: study.trend_age,
-  selection: picking.settled,
+// Nothing about a log goes in the address.
+live current = if study.shown_log is none { bookmark_story() } else { none }
+
+fn bookmark_story() -> Bookmark {
+  Bookmark {
+    story: study.story,
+    seed: study.seed,
+    returning: study.returning,
+    audience: study.audience,
+    days: study.days,
+    trend_age: study.trend_age,
+    selection: picking.settled,
+  }
 }
 
 pub fn saved() -> Bookmark { Bookmark.from_query(name => router.query(name) else "") }
 
 task save {
-  run while @current != saved()
+  run while @current is not none and @current != saved()
 
   // Browsers limit how often an address may change, so changes are saved in batches.
   loop {
     await sleep(400ms)
-    router.replace(@current.address())
+    if @current is some(current) { router.replace(current.address()) }
   }
 }

@@ -44,6 +44,13 @@ pub fn pick(lines: [Line], is_adding: Bool) { @settled = @settled.after_picking(
 
 pub fn clear() { @settled = Selection {} }
 
+// Forgets every place in the triangle, since the next one may not have it.
+pub fn start_over() {
+  clear()
+  point_away()
+  @drag = none
+}
+
 // Gives up the drag if there is one, and otherwise the selection.
 pub fn escape() {
   if @drag is none { clear() } else { give_up_press() }

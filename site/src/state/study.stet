@@ -1,5 +1,6 @@
 // Which activity is being studied, how it's counted, and what that shows.
-import ../rules/audience { Group }
+import ../log/digest { Digest, LeftOut }
+import ../rules/audience { Audience, Group }
 import ../rules/dips { diagnose }
 import ../rules/grid { Spot }
 import ../rules/people { Returning }
@@ -9,10 +10,20 @@ import ../rules/triangle { Triangle }
 import ../sample/simulate { history_of }
 import ../sample/stories { Story }
 import ./address
+import ./picking
 
-// A replay begins on the day when the first cell is finished.
+// A replay begins on the day when the first cell is finished, if there are any days after that.
 const replay_start = 14
 
+data OpenedLog { name: Text, digest: Digest }
+
+// What other files may know of a log.
+pub data LogFacts { name: Text, people: Int, left_out: LeftOut }
+
+var log: OpenedLog? = none
+var is_log_chosen = false
+
+// While the log is shown, this is the story that was shown last.
 pub var story = address.saved().story
 pub var seed = address.saved().seed
 pub var returning = address.saved().returning
@@ -27,9 +38,22 @@ pub var trend_age = address.saved().trend_age
 
 pub live plot = @story.plot(@seed)
 
-// These hold the whole story, with the weeks that haven't finished. They're private, so that other
-// files can't make a rate from them, and only get a Triangle or a bare count so far.
-live history = history_of(@plot, @seed)
+pub live listed_log = @log.map(opened => LogFacts {
+  name: opened.name,
+  people: opened.digest.history.cohorts.sum(cohort => cohort.size),
+  left_out: opened.digest.left_out,
+})
+
+pub live shown_log = if @is_log_chosen { @listed_log } else { none }
+
+// These hold the whole history, with the weeks that haven't finished. They're private, so that
+// other files can't make a rate from them, and only get a Triangle or a bare count so far.
+live history = if @is_log_chosen and @log is some(log) {
+  log.digest.history
+} else {
+  history_of(@plot, @seed)
+}
+
 live cohorts = @audience.among(@history.cohorts)
 
 pub live first_monday = @history.first_monday
@@ -51,7 +75,27 @@ pub fn joined_so_far(cohort: Int) -> Int { so_far.joined(@cohorts, cohort, @days
 
 pub fn returned_so_far(spot: Spot) -> Int { so_far.returned(@cohorts, spot, @returning, @days) }
 
-pub fn choose_story(chosen: Story) { @story = chosen }
+pub fn choose_story(chosen: Story) {
+  @story = chosen
+  if @is_log_chosen { move(to_log: false) }
+}
+
+pub fn choose_log() {
+  if not @is_log_chosen { move(to_log: true) }
+}
+
+pub fn take_in_log(name: Str, take digest: Digest) {
+  @log = OpenedLog { name, digest }
+  move(to_log: true)
+}
+
+// A log has its own weeks and plans, so no choice among those carries over.
+fn move(to_log: Bool) {
+  @is_log_chosen = to_log
+  @audience = Audience {}
+  picking.start_over()
+  wind_to(@total_days)
+}
 
 pub fn draw_new_sample() { @seed = @seed +% 1 }
 
@@ -67,7 +111,10 @@ pub fn wind_to(chosen: Size) {
 }
 
 pub fn play_or_pause() {
-  if @days == @total_days { @days = replay_start }
+  if @days == @total_days {
+    @days = if replay_start < @total_days { replay_start } else { 1 }
+  }
+
   @is_playing = not @is_playing
 }
 

@@ -1,4 +1,4 @@
-select { width: auto }
+select { width: auto; max-width: 16rem; text-overflow: ellipsis }
 .control { display: flex; flex-wrap: wrap; align-items: center; gap: 4px 10px }
 
 @media (max-width: 440px) {

@@ -3,10 +3,27 @@ import ../rules/people { Returning }
 import ../sample/stories { Story }
 import ../state/study
 
+// No story has this name, though a file might have any.
+const log_option = "log"
+
+fn choose(option: Str) {
+  if Story.from_name(option) is some(story) {
+    study.choose_story(story)
+  } else {
+    study.choose_log()
+  }
+}
+
 pub view StoryPicker() {
-  <select aria-label="Story" value={study.story} on.change={study.choose_story(value)}>
+  live chosen: Text = if study.shown_log is none { study.story.name } else { log_option }
+
+  <select aria-label="Story" value={@chosen} on.change={choose(value)}>
     for story in Story.all { <option value={story.name}>{story.label}</option> }
+    if study.listed_log is some(log) { <option value={log_option}>{log.name}</option> }
   </select>
+}
+
+pub view NewSample() {
   <button on.click={study.draw_new_sample()}><Icon name={icons.dices}/>"New sample"</button>
 }
 

@@ -34,7 +34,7 @@ view Filters() {
       />
     }
   }
-  for group in study.audience.groups() key group.label() {
+  for group in study.audience.groups() key group is :plan(_) {
     <Filter name={group.label()} on.remove={study.toggle_group(group)}/>
   }
 }
