@@ -27,9 +27,17 @@ fn count_at(spot: Spot) -> Count? {
 }
 
 fn download(counts: [Count]) {
-  (plan, first_week) = audience_words(study.audience)
+  (story_plan, first_week) = audience_words(study.audience)
+  (story, sample, plan): (Text, Text, Text) = if study.shown_log is some(log) {
+    (log.name, "", study.audience.plan else "all")
+  } else {
+    (study.story.name, "{study.seed}", story_plan)
+  }
+
   last_day = iso_day_name(study.days - 1)
-  var writer = csv.Writer.for_programs(',')
+
+  // A log's names come from outside, and this keeps a spreadsheet from running one as a formula.
+  var writer = csv.Writer.for_people(',')
   writer.write_row([
     "cohort", "weeks_since_joining", "calendar_week", "returned", "people",
     "story", "sample", "returning", "plan", "first_week", "data_through",
@@ -41,8 +49,8 @@ fn download(counts: [Count]) {
       iso_week_name(row.week),
       "{row.returned}",
       "{row.people}",
-      study.story.name,
-      "{study.seed}",
+      story,
+      sample,
       study.returning.name,
       plan,
       first_week,

@@ -1,5 +1,6 @@
 import test_tabs { css, open_tab }
 import ../by_hand { census_of }
+import ../log/fixtures { choose_file, longer_march }
 
 with test_tabs
 
@@ -45,6 +46,36 @@ test "a download says what it counts, and follows the choices as they change" {
   tab.click("See the counts")
   tab.click("Download CSV")
   expect tab.downloads()[1].text().lines()[1].ends_with(",slide,2,wrote,all,browsed,2026-10-14")
+}
+
+test "a log's download has the file's name, no sample, and the log's own name for the plan" {
+  tab = open_tab("/")
+  choose_file(tab, "march.csv", longer_march)
+  for control in [css(".group", text: "Basic"), "See the counts", "Download CSV", "Close"] {
+    tab.click(control)
+  }
+
+  expect tab.downloads()[0].text().lines() == [
+    "cohort,weeks_since_joining,calendar_week,returned,people,story,sample,returning,plan,first_week,data_through",
+    "2026-03-02,1,2026-03-09,1,1,march.csv,,opened,Basic,all,2026-03-22",
+    "2026-03-02,2,2026-03-16,1,1,march.csv,,opened,Basic,all,2026-03-22",
+    "2026-03-09,1,2026-03-16,1,1,march.csv,,opened,Basic,all,2026-03-22",
+  ]
+
+  for control in ["Remove Basic", "See the counts", "Download CSV"] { tab.click(control) }
+  expect tab.downloads()[1].text().lines()[1]
+    == "2026-03-02,1,2026-03-09,2,2,march.csv,,opened,all,all,2026-03-22"
+}
+
+test "a log's names can't add a column to a download, or run as a formula" {
+  tab = open_tab("/")
+  choose_file(tab, "march, final.csv", longer_march.replace("Basic", "=1+1"))
+  for control in [css(".group", text: "=1+1"), "See the counts", "Download CSV"] {
+    tab.click(control)
+  }
+
+  expect csv.rows(tab.downloads()[0].text(), ',')[1][5..9]
+    == ["march, final.csv", "", "opened", "'=1+1"]
 }
 
 test "Escape closes the table, and leaves the selection" {
