@@ -14,6 +14,8 @@ pub table FirstWeek | label: Str {
 // Some days of one week, with a bit for each. Monday is the lowest bit.
 pub type Days = u8
 
+pub fn has_day(days: Days, weekday: Int) -> Bool { ((days >> weekday) & 1) == 1 }
+
 pub data Activity { opened: Days = 0, wrote: Days = 0, shared: Days = 0 }
 
 pub data Person {

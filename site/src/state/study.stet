@@ -7,6 +7,7 @@ import ../rules/people { Returning }
 import ../rules/so_far
 import ../rules/trend { Trend }
 import ../rules/triangle { Triangle }
+import ../sample/example { example_log }
 import ../sample/simulate { history_of }
 import ../sample/stories { Story }
 import ./address
@@ -74,6 +75,8 @@ pub fn counts_for(group: Group) -> Triangle {
 pub fn joined_so_far(cohort: Int) -> Int { so_far.joined(@cohorts, cohort, @days) }
 
 pub fn returned_so_far(spot: Spot) -> Int { so_far.returned(@cohorts, spot, @returning, @days) }
+
+pub fn story_as_log() -> Text { example_log(history_of(@plot, @seed)) }
 
 pub fn choose_story(chosen: Story) {
   @story = chosen

@@ -1,4 +1,5 @@
-// The button that opens the analyst's own log, and what the page has to say about one.
+// The buttons for the analyst's own log, and what the page has to say about one.
+import browser
 import icons { Icon }
 import uploads { FileButton }
 import ../state/reading
@@ -12,6 +13,11 @@ pub view LogButtons() {
   >
     <Icon name={icons.folder_open}/>"Open a log"
   </FileButton>
+  <button on.click={download_example()}><Icon name={icons.download}/>"Example log"</button>
+}
+
+fn download_example() {
+  Files.download(File([study.story_as_log()], "example-{study.story.name}-{study.seed}.csv"))
 }
 
 pub view LogMessages() {

@@ -189,3 +189,28 @@ test "the slider and a replay never pass a log's last day" {
   wait(5s)
   expect tab.value("Data through") == days and tab.is_visible("Replay")
 }
+
+test "the example log has everyone and every day, and opens with its story's figures" {
+  set_time_limit(240s)
+  tab = open_tab("/?story=busy&sample=1&plan=team&days=40")
+  tab.click("Example log")
+  choose_file(tab, "example.csv", tab.downloads()[0].text())
+  expect last_day(tab) == "Wed, Jan 6"
+    and tab.texts(css("#plan .group")) == ["Free", "Plus", "Team"]
+  expect tab.texts(css(".finding strong"))
+    == ["Yes, they stay longer", "Sep 28 cohort", "Week 6 after joining", "Week of Nov 23"]
+  expect tab.has_text(css("#answer"), "44.0% of newer users opened the app, against 30.1%")
+  expect tab.has_text(css(".counts"), "39,080 returns in 127,961 person-weeks")
+  figures = css(".answers, .overall td, td .rate, .key, .beside, .beneath")
+  expect tab.texts(figures) == open_tab("/?story=busy&sample=1").texts(figures)
+}
+
+test "while a log is shown, the example is of the story that was shown last" {
+  set_time_limit(240s)
+  tab = open_tab("/?story=calm&sample=2")
+  tab.click("Example log")
+  choose_file(tab, "march.csv", march)
+  tab.click("Example log")
+  [before, after] = tab.downloads() else panic("there are two downloads")
+  expect after.name == "example-calm-2.csv" and after.text() == before.text()
+}
