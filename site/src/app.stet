@@ -1,3 +1,4 @@
+import site
 import widgets/tooltips { Tooltips }
 import ./state/figures
 import ./state/keys
@@ -13,6 +14,8 @@ import ./views/selection_panel { SelectionPanel }
 import ./views/timeline { Timeline }
 import ./views/trend_chart { TrendChart }
 import ./views/triangle_panel { TrianglePanel }
+
+const config = site.Config { wasm: ["site/src/log/as_wasm"] }
 
 view Page() {
   <main on.keydown={keys.press(event)}>

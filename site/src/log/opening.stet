@@ -6,7 +6,8 @@ import ./parse { Fault, parse_log }
 
 pub type Outcome = opened(Digest) | refused(reason: Text)
 
-pub fn open_log(text: Str) -> Outcome {
+pub fn open_log(bytes: [u8]) -> Outcome {
+  text = bytes.utf8() else return :refused("It couldn't be read as UTF-8 text.")
   log = parse_log(text) catch faulty {
     return :refused("On line {faulty.line}, {tell_fault(faulty.fault)}")
   }

@@ -1,6 +1,7 @@
 // Reading the file that the analyst chose, and what went wrong if it was refused.
 import browser
 import worker
+import ../log/as_wasm
 import ../log/opening { Outcome, open_log }
 import ./study
 
@@ -25,8 +26,8 @@ pub action open(file: File) {
 
 // A worker keeps the page alive meanwhile. Offline, its script may not load, so the page stands in.
 fn outcome_of(file: File) -> Outcome {
-  text = await Files.read_text(file) else return :refused("It couldn't be read as UTF-8 text.")
-  await worker.run(() => open_log(text)) else open_log(text)
+  bytes = await Files.read_bytes(file) else return :refused("The browser couldn't read it.")
+  await worker.run(() => as_wasm.open_log(bytes)) else open_log(bytes)
 }
 
 pub fn dismiss() { @status = :idle }
