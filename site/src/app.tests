@@ -1,4 +1,5 @@
 import test_tabs { BrowserTab, css, open_tab }
+import ./log/fixtures { choose_file, log_of, mondays }
 
 with test_tabs
 
@@ -43,6 +44,75 @@ fn tops_of_triangle(tab: BrowserTab) -> List<F64> {
     tab.resize(width, 700)
     tab.bounding_box(css(".workbench")).y
   })
+}
+
+test "a log of any length fits each width, with long names and with no labels that overlap" {
+  set_time_limit(240s)
+  (tab, name) = (open_tab("/"), "long_name_".repeat(8))
+  choose_file(tab, name, mondays(each(1, 12, 53) + 1).replace("Free", name))
+  tab.click(css(".group", text: name))
+  for width in [360, 760, 1440] {
+    tab.resize(width, 700)
+    expect not tab.overflows_horizontally(css("html"))
+    expect not tab.bounding_box(css(".scroller")).overlaps(tab.bounding_box(css("#readout")))
+    for chart in ["#trend", "#curve"] {
+      labels = tab.bounding_boxes(css("{chart} text:not(.level)")).filter(box => box.width > 0.0)
+      for index in 1..labels.size { expect not labels[index].overlaps(labels[index - 1]) }
+    }
+  }
+}
+
+fn expect_focus_is_readable(tab: BrowserTab, cohort: Int, age: Int) {
+  place = css("#place_{cohort}_{age}")
+  (cell, frame) = (tab.bounding_box(place), tab.bounding_box(css(".scroller")))
+  expect tab.is_focused(place) and not tab.overflows_horizontally(place)
+  expect cell.width >= 26.0 and cell.overlaps(frame)
+  for heading in [css("#cohort-{cohort} .name"), "Week {age} after joining"] {
+    box = tab.bounding_box(heading)
+    expect box.overlaps(frame) and not box.overlaps(cell)
+  }
+}
+
+test "each corner of 53 cohorts can be reached, with both of its headings in sight" {
+  set_time_limit(240s)
+  tab = open_tab("/")
+  tab.resize(each(360, 1440), 800)
+  choose_file(tab, "year.csv", mondays(54))
+  expect tab.has_text(css("#notice"), "has 53 people") and tab.is_visible("Sun, Jan 11")
+  expect tab.texts(css("tbody .size")) == List.filled(53, "1")
+  expect tab.count(css(".cell.rate")) == 52 * 53 / 2 and tab.count(css("#curve circle")) == 52
+  for (cohort, age) in [(0, 52), (25, 27), (0, 1), (51, 1)] {
+    tab.focus(css("#place_{cohort}_{age}"))
+    expect_focus_is_readable(tab, cohort, age)
+  }
+
+  // These steps cross the top of what's in sight.
+  tab.focus(css("#place_35_1"))
+  for cohort in reverse 27..35 {
+    tab.press("up")
+    expect_focus_is_readable(tab, cohort, 1)
+  }
+}
+
+test "the Tab key still reaches a triangle that's shorter than the last one" {
+  tab = open_tab("/")
+  tab.focus(css("#place_10_5"))
+  choose_file(tab, "short.csv", mondays(each(2, 4)))
+  expect tab.count(css("table button[tabindex='0']")) == 1
+}
+
+test "a log of one week has no cells, and a curve that's all unfinished" {
+  tab = open_tab("/")
+  choose_file(tab, "week.csv", mondays(2))
+  expect tab.count(css(".cell, circle[data-tip]")) == 0 and tab.is_visible("No rate yet")
+  expect tab.attribute(css("#curve rect"), "width") == "100.00%"
+}
+
+test "a week that runs past the end of the year 9999 can be pointed at" {
+  tab = open_tab("/")
+  choose_file(tab, "far.csv", log_of(["u1,9999-12-20,joined,Pro", "u1,9999-12-31,opened,"]))
+  tab.hover(css("#place_0_1"))
+  expect tab.is_visible("Mon, Dec 27 to Sun, Jan 2")
 }
 
 test "nothing that someone does at random breaks the page" {

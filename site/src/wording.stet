@@ -5,8 +5,12 @@ import ./rules/grid { Axis, Line }
 import ./rules/tally { Tally }
 import ./state/study
 
+// The calendar repeats itself after 400 years, weekdays and all.
+const days_in_400_years = 146_097
+
 fn format_day(pattern: Str, day: Int) -> Text {
-  date = time.Date.from_day_number(study.first_monday + day)
+  // These names have no year, and a log's last week may run past the last date that there is.
+  date = time.Date.from_day_number((study.first_monday + day) % days_in_400_years)
   zone.format(pattern, date.start_of_day())
 }
 
@@ -15,7 +19,7 @@ pub fn day_name(day: Int) -> Text { format_day("%a, %b %-d", day) }
 // A week goes by its Monday, as in "Sep 7".
 pub fn week_name(week: Int) -> Text { format_day("%b %-d", 7 * week) }
 
-pub fn iso_day_name(day: Int) -> Text { format_day("%F", day) }
+pub fn iso_day_name(day: Int) -> Text { "{time.Date.from_day_number(study.first_monday + day)}" }
 
 pub fn iso_week_name(week: Int) -> Text { iso_day_name(7 * week) }
 

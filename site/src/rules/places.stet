@@ -36,7 +36,7 @@ pub fn Place.spot(self) -> Spot? {
 }
 
 // The first calendar week has no heading, since nobody could return in it.
-fn Place.is_drawn(self, weeks: Int) -> Bool {
+pub fn Place.is_drawn(self, weeks: Int) -> Bool {
   line = @line(@axis(:week)) else return false
   @row >= headings and @column >= headings and line.index < weeks
 }

@@ -30,6 +30,7 @@ strong { font: 700 1.2rem/1.25 var(--font-heading) }
 
 .shortfalls { position: absolute; inset: 14px 14px auto auto; display: flex; justify-content: end; gap: 1px; width: 68px; height: 34px }
 .shortfalls > span { flex: 0 1 8px; background: linear-gradient(to top, var(--axis) var(--filled), color-mix(in oklab, var(--axis) 18%, transparent) 0) }
+.shortfalls:has(> :nth-child(20)) { gap: 0 }
 
 @container (max-width: 15.5rem) {
   .shortfalls { display: none }

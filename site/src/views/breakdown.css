@@ -16,6 +16,7 @@ button.line { padding-bottom: 6px; font-size: 0.82rem }
 button.line:hover { background: var(--muted) }
 button.line[aria-pressed="true"] { background: var(--selected); box-shadow: inset 0 0 0 1px var(--ring); font-weight: 600 }
 
+.group { white-space: normal; overflow-wrap: anywhere }
 .bar { display: grid; gap: 1px }
 .share { --fill: var(--input) }
 .returned { --fill: var(--line) }

@@ -14,3 +14,9 @@ circle:hover { r: 6px }
 .legend { display: flex; flex-wrap: wrap; gap: 2px 14px; margin-bottom: 6px }
 .legend > :global(span)::before { content: ""; display: inline-block; width: 9px; height: 9px; margin-inline-end: 5px; border-radius: 50%; background: var(--series) }
 .legend > span.unfinished::before { border-radius: 2px; box-shadow: 0 0 0 1px var(--border) }
+
+.crowded { container-type: inline-size }
+
+@container (max-width: 30rem) {
+  circle:not(.ring, :hover) { r: 2.5px; stroke-width: 0.5 }
+}

@@ -17,6 +17,11 @@ fn Scale.x(self, slot: Int, offset: F64 = 0.5) -> Text {
 
 fn Scale.y(self, percent: F64) -> Text { "{(100.0 - 100.0 * percent / F64(@top)).to_fixed(2)}%" }
 
+// A label for each slot, of which at most `room` aren't blank.
+pub fn Scale.ticks(self, room: Int, label: fn(Int) -> Text) -> List<Text> {
+  List.filled_by(@slots, slot => if slot % @slots.ceil_div(room) == 0 { label(slot) } else { "" })
+}
+
 pub data Mark { key slot: Int, tally: Tally }
 
 // The slots from `unfinished_from` on are shaded, to show why they have no marks.
@@ -27,7 +32,7 @@ pub view Chart(
   unfinished_from: Int,
   children: view(),
 ) {
-  <div class="chart">
+  <div class="chart" class.crowded={scale.slots > 30}>
     <svg role="img" aria-label={label}>
       <rect
         class="unfinished"

@@ -6,7 +6,9 @@ import ../state/picking
 import ../state/study
 import ./chart { Chart, Dot, Legend, Mark, Scale, Trace }
 
-live ages = study.total_weeks - 1
+// A log of one week has no ages, so its chart shows week 1 as still to come.
+live ages = max(1, study.total_weeks - 1)
+
 live overall = marks_of(Summary(study.counts, Selection {}))
 live selected = marks_of(figures.selected)
 live scale = Scale.fitting(@ages, (@overall + @selected).map(mark => mark.tally))
@@ -21,7 +23,7 @@ pub view CurveChart() {
     <Chart
       scale={@scale}
       label="Return rate by weeks since joining"
-      ticks={List.filled_by(@ages, slot => "{slot + 1}")}
+      ticks={@scale.ticks(18, slot => "{slot + 1}")}
       unfinished_from={max(0, study.counts.weeks() - 1)}
     >
       <g class="overall"><Trace scale={@scale} marks={@overall}/></g>

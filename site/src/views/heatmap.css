@@ -4,7 +4,8 @@
 
 table {
   width: 100%;
-  min-width: 660px;
+  min-width: calc(120px + var(--ages) * 30px);
+  max-width: calc(180px + var(--ages) * 70px);
   table-layout: fixed;
   border-collapse: separate;
   border-spacing: 0;
@@ -51,6 +52,11 @@ tr { background: none }
 .cell.faded { opacity: 0.36 }
 .cell.hinted { box-shadow: inset 0 0 0 1px var(--foreground) }
 .cell.faded.hinted { opacity: 0.7 }
+
+/* In a long triangle the ages stay put too, and the padding keeps the focus out from under them. */
+.long { max-height: 70vh; scroll-padding-block-start: 64px }
+.long thead tr:last-child > * { position: sticky; top: 0; z-index: 2; background: var(--card) }
+.long thead tr:last-child > .name { left: 0; z-index: 3 }
 
 @media (pointer: coarse) {
   .cell, .heading { height: 30px }

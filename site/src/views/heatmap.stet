@@ -9,17 +9,30 @@ import ../wording { line_name, rate_text, short_rate_text, week_name }
 import ./shading { heat_at }
 import ./target { Target }
 
+// The panel is laid out for this many cohorts. A longer triangle scrolls under its headings.
+pub const fitting_weeks = 19
+
+// This many fit across a phone.
+const phone_weeks = 7
+
 pub view Heatmap() {
-  <div class="scroller">
+  live is_long = study.total_weeks > fitting_weeks
+
+  <div class="scroller" class.long={@is_long} style.--ages={study.total_weeks - 1}>
     <table aria-label="Percent who returned, by cohort and weeks since joining">
       <thead>
         <tr class="axis-titles">
           <td class="name"></td>
           <td class="size"></td>
           <td class="handle"></td>
-          <td colspan={study.total_weeks - 1}>
-            "Weeks since joining →"<span class="narrow-only">" (scroll)"</span>
-          </td>
+          if study.total_weeks > 1 {
+            <td colspan={study.total_weeks - 1}>
+              "Weeks since joining →"
+              if study.total_weeks > phone_weeks {
+                <span class.narrow-only={not @is_long}>" (scroll)"</span>
+              }
+            </td>
+          }
         </tr>
         <tr>
           <th class="name">"Joined"</th>

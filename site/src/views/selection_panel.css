@@ -9,12 +9,15 @@ p { margin: 0 }
   align-items: center;
   gap: 4px;
   width: auto;
+  max-width: 100%;
   padding: 3px 6px 3px 10px;
   border-radius: 99px;
   background: color-mix(in oklab, currentColor 12%, transparent);
   color: var(--axis, var(--primary-text));
   font-size: 0.8rem;
   font-weight: 600;
+  white-space: normal;
+  overflow-wrap: anywhere;
 }
 
 /* This doubles as the key to the ticks in the charts below. */

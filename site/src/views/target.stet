@@ -1,10 +1,18 @@
 // A cell or a heading of the triangle, as a button. They share one stop of the Tab key, and the
 // arrows move among them.
-import ../rules/places { Place }
+import ../rules/grid { Line }
+import ../rules/places { Place, heading_of }
 import ../state/picking
 import ../state/study
 
-var tab_stop = Place { row: 0, column: 1 }
+var last_focused = Place { row: 0, column: 1 }
+
+// A shorter triangle may not have the place that was last focused, but each has a first cohort.
+live tab_stop = if @last_focused.is_drawn(study.total_weeks) {
+  @last_focused
+} else {
+  heading_of(Line { axis: :cohort, index: 0 })
+}
 
 table arrow_step(key: Str) -> (Int, Int)? {
   "ArrowUp"    => (-1, 0)
@@ -33,7 +41,7 @@ pub view Target(place: Place, children: view(), ...button) {
     on.pointerenter={picking.point_at(place)}
     on.pointerleave={if not event.touch { picking.point_away() }}
     on.focus={
-      @tab_stop = place
+      @last_focused = place
       picking.point_at(place)
     }
     on.blur={picking.point_away()}

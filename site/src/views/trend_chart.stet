@@ -32,11 +32,7 @@ pub view TrendChart() {
     <Chart
       scale={@scale}
       label="Each cohort's return rate in its week {study.trend_age}"
-      ticks={List.filled_by(study.total_weeks, cohort => if cohort % 4 == 0 {
-        week_name(cohort)
-      } else {
-        ""
-      })}
+      ticks={@scale.ticks(5, week_name)}
       unfinished_from={@spots.size}
     >
       <g class="older"><Cohorts half={study.comparison.older}/></g>

@@ -2,7 +2,7 @@ import icons { Icon }
 import ../rules/grid { Axis }
 import ../state/picking
 import ../state/study
-import ./heatmap { Heatmap }
+import ./heatmap { Heatmap, fitting_weeks }
 import ./readout { Readout }
 import ./shading { ColorKey }
 
@@ -28,7 +28,7 @@ pub view TrianglePanel() {
       </label>
     </header>
     <Heatmap/>
-    <div class="corner"><Readout/><ColorKey/></div>
+    <div class="corner" class.tucked={study.total_weeks == fitting_weeks}><Readout/><ColorKey/></div>
   </section>
 }
 
