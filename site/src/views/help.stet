@@ -1,6 +1,8 @@
 import icons { Icon }
 import widgets/dialog { Dialog }
 import widgets/shortcuts
+import ../log/digest { most_cohorts }
+import ../log/rows { most_plans }
 import ../rules/dips { line_depth, several }
 import ../state/keys
 
@@ -14,6 +16,7 @@ pub view Help() {
     <Dialog class="roomy" aria-labelledby="help-title" on.close={@is_open = false}>
       <h2 id="help-title" tabindex="-1" autofocus>"How it works"</h2>
       <Method/>
+      <LogForm/>
       <h3>"Selecting"</h3>
       <p>
         "Click a cell or a heading, or drag across several. Hold Shift to add more. Lines of one "
@@ -60,5 +63,28 @@ view Method() {
     "A Yes or a No needs a gap of three standard errors, which chance seldom gives, and the gap "
     "must still be that clear without any one cohort. If a clear gap rests on one, the answer is "
     "Perhaps, and names the cohort whose absence weakens it most."
+  </p>
+}
+
+view LogForm() {
+  <h3>"Your own log"</h3>
+  <p>
+    "“Open a log” reads UTF-8 CSV whose headings include user, date, event and plan, in any order. "
+    "It's never sent or stored. “Example log” downloads a story in this form."
+  </p>
+  <pre>"user,date,event,plan\nu1,2026-03-04,joined,Pro\nu1,2026-03-09 08:15,wrote,"</pre>
+  <p>
+    "Other columns, blank lines, spaces around values, and any time after a date, following a space "
+    "or T, are ignored. Headings and events match in any case, and users and plans exactly."
+  </p>
+  <p>
+    "A “joined” row gives a user's cohort and plan for good. Their first week is the furthest of "
+    "“wrote”, “imported” and “invited” that they did by that Sunday. Every row counts as opening "
+    "the app, and “wrote” and “shared” also count as those."
+  </p>
+  <p>
+    "The latest date is left out, since an export usually stops partway through a day. So are the "
+    "rows of a user who hasn't joined by then. A log can have up to {most_plans} plans and "
+    "{most_cohorts} cohorts, and needs a row in every week from the earliest joining on."
   </p>
 }

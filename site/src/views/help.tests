@@ -28,3 +28,16 @@ test "the help says which two rates are estimates, and how each is made" with te
     expect tab.has_text(css("dialog"), words)
   }
 }
+
+test "the help gives the form of a log" with test_tabs {
+  tab = open_tab("/")
+  tab.click("How it works")
+  for words in [
+    "UTF-8 CSV whose headings include user, date, event and plan",
+    "u1,2026-03-04,joined,Pro",
+    "The latest date is left out",
+    "up to 6 plans and 53 cohorts",
+  ] {
+    expect tab.has_text(css("dialog"), words)
+  }
+}
