@@ -8,6 +8,11 @@ pub type Event = joined(Plan) | wrote | imported | invited | shared | other
 
 pub data Row { user: Text, day: DayNumber, event: Event }
 
+// Each has every row of the other, in any order and any number of times.
+pub spec fn are_same_rows(one: [Row], other: [Row]) -> Bool {
+  (every row in one { other.has(row) }) and every row in other { one.has(row) }
+}
+
 pub data Joining { day: DayNumber, plan: Plan }
 
 pub type BadJoining = no_plan | too_many_plans | another_date | another_plan
@@ -17,10 +22,19 @@ pub type ActivityLog {
   pub readonly joinings: Map<Text, Joining> = Map(),
   plans: Set<Plan> = Set(),
 }
+  // The joinings are just those in the rows, so each user's all have one date and one plan.
+  claim every row in @rows {
+    if row.event is :joined(plan) { @joinings.get(row.user) == Joining { day: row.day, plan } }
+  }
+  claim every user, joining in @joinings {
+    @rows.has(Row { user, day: joining.day, event: :joined(joining.plan) })
+  }
 
 pub fn ActivityLog.new() -> ActivityLog { ActivityLog {} }
 
 pub fn ActivityLog.add(edit self, take row: Row) {
+  claim if fails { identical(self, old self) } else { @rows == old @rows + [old row] }
+
   if row.event is :joined(plan) {
     if plan.is_empty() { fail BadJoining.no_plan }
     if @plans.size == most_plans and not @plans.has(plan) { fail BadJoining.too_many_plans }

@@ -28,7 +28,9 @@ pub view TrianglePanel() {
       </label>
     </header>
     <Heatmap/>
-    <div class="corner" class.tucked={study.total_weeks == fitting_weeks}><Readout/><ColorKey/></div>
+    <div class="corner" class.tucked={study.total_weeks == fitting_weeks}>
+      <Readout/><ColorKey/>
+    </div>
   </section>
 }
 
