@@ -57,6 +57,7 @@ spec fn is_marked(days: Days, weekday: Int) -> Bool {
 }
 
 pub spec fn is_person_of(person: Person, joining: Joining, rows: [Row]) -> Bool {
+  opaque
   person.plan == joining.plan
     and person.weekday_joined == weekday_of(joining.day)
     and person.first_week == furthest_step(rows, week_of(joining.day))

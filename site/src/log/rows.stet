@@ -51,9 +51,17 @@ pub fn ActivityLog.add(edit self, take row: Row) {
 }
 
 // Day 0 is Thursday, January 1, 1970, and week 0 begins on the Monday before it.
-pub fn week_of(day: DayNumber) -> Int { (day + 3).floor_div(7) }
+pub fn week_of(day: DayNumber) -> Int {
+  claim 7 * result - 3 <= day < 7 * result + 4
+
+  (day + 3).floor_div(7)
+}
 
 // Monday is 0.
-pub fn weekday_of(day: DayNumber) -> Int { (day + 3).floor_mod(7) }
+pub fn weekday_of(day: DayNumber) -> Int {
+  claim day == 7 * week_of(day) - 3 + result
+
+  (day + 3).floor_mod(7)
+}
 
 pub fn monday_of(week: Int) -> Int { 7 * week - 3 }
