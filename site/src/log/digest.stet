@@ -274,8 +274,6 @@ pub proof fn order_and_repeats_change_nothing(log: ActivityLog, other_log: Activ
     other_log,
     latest,
   )
-  prove every index, cohort in one.cohorts { identical(cohort, other.cohorts[index]) }
-  prove identical(one.cohorts, other.cohorts)
 }
 
 // This holds on the log's last day, and on any that the date is wound back to.
