@@ -83,8 +83,8 @@ view LogForm() {
     "the app, and “wrote” and “shared” also count as those."
   </p>
   <p>
-    "The latest date is left out, since an export usually stops partway through a day. So are the "
-    "rows of a user who hasn't joined by then. A log can have up to {most_plans} plans and "
+    "The latest date is left out, since an export usually stops partway through a day. So is a "
+    "row whose user never joined, or joined later. A log can have up to {most_plans} plans and "
     "{most_cohorts} cohorts, and needs a row in every week from the earliest joining on."
   </p>
 }
