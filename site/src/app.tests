@@ -86,8 +86,11 @@ test "each corner of 53 cohorts can be reached, with both of its headings in sig
     expect_focus_is_readable(tab, cohort, age)
   }
 
+  tab.focus(css("#place_0_52"))
+  expect tab.bounding_box(css(".overall .name")).x == tab.bounding_box(css("#cohort-0 .name")).x
+
   // These steps cross the top of what's in sight.
-  tab.focus(css("#place_35_1"))
+  for cohort in [51, 35] { tab.focus(css("#place_{cohort}_1")) }
   for cohort in reverse 27..35 {
     tab.press("up")
     expect_focus_is_readable(tab, cohort, 1)

@@ -57,6 +57,7 @@ tr { background: none }
 .long { max-height: 70vh; scroll-padding-block-start: 64px }
 .long thead tr:last-child > * { position: sticky; top: 0; z-index: 2; background: var(--card) }
 .long thead tr:last-child > .name { left: 0; z-index: 3 }
+.long .overall .name { position: sticky; left: 0; background: var(--card) }
 
 @media (pointer: coarse) {
   .cell, .heading { height: 30px }

@@ -1,4 +1,4 @@
-import test_tabs { BrowserTab, browser_only, css, open_tab, wait }
+import test_tabs { BrowserTab, css, open_tab, wait }
 import ../log/fixtures {
   as_spreadsheet, choose_file, log_of, longer_march, march, mondays, start_reading,
 }
@@ -192,8 +192,8 @@ test "the slider and a replay never pass a log's last day" {
 
 test "a real browser's list and slider follow a move to a longer log, and back" {
   set_time_limit(120s)
-  browser_only()
   tab = tab_with(mondays(22))
+  expect not tab.overflows_horizontally(css("html"))  // Asking about layout brings in Chromium.
   expect tab.value("Story") == "log" and tab.value("Data through") == "147"
   choose_file(tab, "short.csv", march)
   tab.type("Story", "A busy autumn")
