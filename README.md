@@ -1,11 +1,12 @@
 # Retention Cohort Triangle
 
-Do newer users stay longer? This page groups the users of a made-up notes app by the week when they joined, and draws how many came back in each later week. It answers that question, and says whether each dip follows a cohort, an age or a calendar week.
+Do newer users stay longer? This page groups the users of a made-up notes app, or those in your own activity log, by the week when they joined, and draws how many came back in each later week. It answers that question, and says whether each dip follows a cohort, an age or a calendar week.
 
 - **Click or drag** in the triangle to select rows, columns or diagonals (↗). The charts follow. Shift adds to a selection, and Escape clears it.
 - **Switch what counts as returning,** or click a plan or a kind of first week to study only those people.
 - **Wind the date back,** or replay it, to see what could have been known on each day.
 - **Try another story,** and hold the findings against "What really happened".
+- **Open a log** of your own, which gets everything that a story does.
 - **See the counts** behind a selection's rate, and download them. The address keeps your choices, so it can be shared.
 
 It's written in Stet, and has no server. Stet's pages are experimental, and this one has only been tried in Chromium.
@@ -13,6 +14,7 @@ It's written in Stet, and has no server. Stet's pages are experimental, and this
     stet run --watch    # serves the page, with Node 22.15 or later
     stet prove          # proves the claims
     stet test           # runs the tests, some of which need Chromium
+    stet test --scripts # also times logs of 500,000 rows in the built site
     stet release        # writes the site to site/dist
 
 ## Your own log
@@ -42,7 +44,7 @@ These must always hold:
 
 ## The rules, and what's proved
 
-The proofs cover the functions in rules/, for calls that return. They don't rule out an overflow on absurdly large numbers. What a function requires of its arguments, such as a cohort for each finished week, is checked at run time wherever it isn't proved.
+The proofs cover the functions in rules/ and log/, for calls that return. They don't rule out an overflow on absurdly large numbers. What a function requires of its arguments, such as a cohort for each finished week, is checked at run time wherever it isn't proved.
 
 ### A week that hasn't finished never counts as zero or enters an average
 
@@ -91,6 +93,18 @@ It's proved that:
 
 The size of a standard error is only tested.
 
+### A log
+
+Once a log's rows have been read from its text, it's proved that:
+
+- Two logs with the same rows, in any order and any number of times, have the same dates, plans and people, down to each day's activity. So every count of people, rate and finding is the same. If one is refused for its dates, so is the other.
+- No week has a rate unless the log has a date after its Sunday, on the log's last day or any earlier one.
+- The data runs from the Monday of the earliest joining to the day before the latest date.
+- Everyone who joined before the latest date is in their joining week's cohort, once, with their `joined` row's plan, and nobody else is. Their first week, and the later days on which they opened, wrote and shared, are just what their own rows say, leaving out those before they joined or on the latest date.
+- It's refused for its dates exactly when nobody joined before the latest date, a week has no rows, or it would have over 53 cohorts.
+
+Reading the text is only tested, including which lines are faulty. So are which refusal is given, the counts of rows left out, the example log, that the slider and a replay stop at the log's last day, and that a refused log changes nothing but the message. The build checks that no code uses the browser's storage or makes an HTTP request.
+
 ### The page
 
 Nothing about what's drawn is proved, nor that the page hands your choices to these functions. Page tests read back the cells, rates, bars and lines, and compare them with a separate, plain count of the people.
@@ -110,7 +124,16 @@ Nothing about what's drawn is proved, nor that the page hands your choices to th
 - One cohort may not decide a Yes or a No. Each cohort of the two halves is left out in turn, with the others staying in their own halves. Unless the gap is still three standard errors in the same direction every time, the answer is "Perhaps".
 - A Perhaps names the cohort whose absence leaves the fewest standard errors in its direction, and gives both rates without it. A reversed gap counts as fewer than none, and a tie, to within a billionth, goes to the earliest cohort. That cohort's dot has a ring in "Older and newer cohorts", and stays in its half's line.
 - Two rates are estimates and not sums of real counts, so that they compare like ages. "All cohorts at the same ages" and a dip's usual rate both weigh other cells' rates by these cells' people. The help says so.
-- Each row of a download ends with what it counts: `story`, `sample`, `returning`, `plan` and `first_week` in the address's words, with `all` where no group is chosen, and then `data_through`, the page's "Data through" day.
+- Each row of a download ends with what it counts: `story`, `sample`, `returning`, `plan` and `first_week` in the address's words, with `all` where no group is chosen, and then `data_through`, the page's "Data through" day. For a log, `story` is the file's name, `sample` is empty, and `plan` is the log's name for it. A name that a spreadsheet would run as a formula, such as `=1+1`, gets a `'` before it.
+
+For a log:
+
+- A row whose values are all empty is a blank line, since that's how a spreadsheet exports one. Of two columns with the same heading, the first is read.
+- Lines are numbered as in an editor, and a row of several lines goes by its first. The year 0000 is an impossible date. A file that isn't UTF-8 is refused, and so is a stray carriage return outside quotes.
+- A row that's left out still keeps its week from being a hole. A repeated row that's left out is counted each time in the notice.
+- Someone who joins on the latest date isn't counted, and their earlier rows are "dated before the user joined". Their plan counts toward the six, but isn't charted unless someone else has it.
+- While a log is shown, "Example log" gives the story that was shown last, and a reload goes back to what's in the address.
+- A triangle of over 19 cohorts scrolls under its headings. A log of 14 days or fewer is replayed from its first day.
 
 ## Known limits
 
@@ -119,9 +142,10 @@ Each example is the end of an address.
 - Within a small group, a week, a cohort or an age is occasionally blamed falsely. Chance gets a week blamed at `?story=false_alarm&sample=11&plan=team&start=wrote&days=84`, and one bad cell gets a cohort blamed at `?story=false_alarm&sample=8&plan=free&returning=wrote&days=84`. Stricter rules would miss real dips.
 - The foot of a rise can pass for a dip in the first cohort, as at `?sample=4&plan=free&days=105`. Never blaming that cohort would miss a bad launch.
 - A dip's usual rate is rounded to whole people in each cell, which moves it by a few points in a cohort of ten.
+- With hundreds of thousands of people, or dozens of dips, a change of date, group or definition can take a second or two, so a replay is slow.
 
 ## The code
 
-In site/src, rules/ has the counting, the analysis and the claims, and sample/ makes up the activity. Neither has vars or views. Two files in rules/ are only for proofs: usual.stet defines a cell's usual count, and hindsight.stet states the first rule from end to end. state/ holds the choices and keeps the people private, and views/ draws the counts.
+In site/src, rules/ has the counting, the analysis and the claims, sample/ makes up the activity, and log/ reads an analyst's own, which it does in a worker, as Wasm. None of them has vars or views. Two files in rules/ are only for proofs: usual.stet defines a cell's usual count, and hindsight.stet states the first rule from end to end. state/ holds the choices and keeps the people private, and views/ draws the counts.
 
-The page uses Stet's look, icons, dialogs, tooltips and shortcuts, and extra/data_table for the list of counts. The triangle is a plain table: extra/data_table and its grid select whole records or rectangular blocks, and the triangle has ragged rows that are selected by column and diagonal too. The definitions of returning are a row of buttons and not widgets/tabs, because they change the whole page and not one panel.
+The page uses Stet's look, icons, dialogs, tooltips, shortcuts and file button, and extra/data_table for the list of counts. The triangle is a plain table: extra/data_table and its grid select whole records or rectangular blocks, and the triangle has ragged rows that are selected by column and diagonal too. The definitions of returning are a row of buttons and not widgets/tabs, because they change the whole page and not one panel. A log's notice and refusal aren't widgets/toasts, because they have to stay while the analyst reads the figures or mends the file, and would cover the charts. Nothing is sent, so there's no use for the queue in uploads.
