@@ -3,6 +3,7 @@
 Do newer users stay longer? This page groups the users of a made-up notes app, or those in your own activity log, by the week when they joined, and draws how many came back in each later week. It answers that question, and says whether each dip follows a cohort, an age or a calendar week.
 
 - **Click or drag** in the triangle to select rows, columns or diagonals (↗). The charts follow. Shift adds to a selection, and Escape clears it.
+- **Read "Month 1"** for how many of a cohort came back at all in their first month.
 - **Switch what counts as returning,** or click a plan or a kind of first week to study only those people.
 - **Wind the date back,** or replay it, to see what could have been known on each day.
 - **Try another story,** and hold the findings against "What really happened".
@@ -16,6 +17,17 @@ It's written in Stet, and has no server. Stet's pages are experimental, and this
     stet test           # runs the tests, some of which need Chromium
     stet test --scripts # also times logs of 500,000 rows in the built site
     stet release        # writes the site to site/dist
+
+## Month 1
+
+The column after "People" gives the percent of each cohort who returned in at least one of weeks 1 to 4 after joining. It follows what counts as returning, the chosen groups and the date, but not the selection. "Came on 3+ days" still means three days within one week. Point at a figure, tap it or reach it with the arrow keys to see its counts. It selects nothing.
+
+The ticket doesn't say what a cohort shows partway through its first month. It has no figure until the Sunday of its week 4 is over, and until then it's left out of "All cohorts", since a figure from fewer weeks would count the unfinished ones as zero. So the figure for "All cohorts" can be below that row's week 1, 2 or 3, which take in newer cohorts too. A cohort with nobody in it shows "–" as soon as its week of joining is over.
+
+These must always hold:
+
+- A person counts once in a "Month 1" figure, however many of the four weeks they returned in.
+- A cohort's "Month 1" figure is never below any of its cells for weeks 1 to 4.
 
 ## Your own log
 
@@ -32,7 +44,7 @@ It's written in Stet, and has no server. Stet's pages are experimental, and this
 - **Rows left out.** A notice counts each under the first reason that fits: it's on the latest date, its user has no `joined` row, or it's dated before its user joined.
 - **A log is refused at its first faulty line** for a missing heading, broken quoting, the wrong number of values, an empty user or event, or an impossible date. So it is for a `joined` row with no plan, with a seventh plan, or whose date or plan differs from that user's earlier one.
 - **Otherwise it's refused,** in this order, if nobody joined before the latest date, if a calendar week between the earliest joining and the latest date has no rows, or if it would have over 53 cohorts.
-- **On the page,** it joins the list of stories, in place of any earlier log. Moving to or from it clears the selection and groups, and shows the last day. It's never sent, stored or put in the address, so a reload forgets it.
+- **On the page,** it joins the list of stories, in place of any earlier log. Moving to or from it clears the selection and groups, and shows the last day. "Data through" gives the year too, as in "Sun, Apr 12, 2026". A log is never sent, stored or put in the address, so a reload forgets it.
 
 Its limits are that time zones are ignored, nobody changes plan, and a date that's only a few days too late goes unnoticed.
 
