@@ -62,6 +62,21 @@ test "a log of any length fits each width, with long names and with no labels th
   }
 }
 
+test "the slider stays put as a log's date changes" {
+  set_time_limit(120s)
+  tab = open_tab("/")
+  choose_file(tab, "spring.csv", mondays(22))
+  for width in [360, 1440] {
+    tab.resize(width, 700)
+    tab.type("Data through", "26")
+    before = tab.bounding_box(css("#date"))
+    for days in ["78", "134", "143"] {
+      tab.type("Data through", days)
+      expect tab.bounding_box(css("#date")) == before
+    }
+  }
+}
+
 fn expect_focus_is_readable(tab: BrowserTab, cohort: Int, age: Int) {
   place = css("#place_{cohort}_{age}")
   (cell, frame) = (tab.bounding_box(place), tab.bounding_box(css(".scroller")))
@@ -78,7 +93,7 @@ test "each corner of 53 cohorts can be reached, with both of its headings in sig
   tab = open_tab("/")
   tab.resize(each(360, 1440), 800)
   choose_file(tab, "year.csv", mondays(54))
-  expect tab.has_text(css("#notice"), "has 53 people") and tab.is_visible("Sun, Jan 11")
+  expect tab.has_text(css("#notice"), "has 53 people") and tab.is_visible("Sun, Jan 11, 2026")
   expect tab.texts(css("tbody .size")) == List.filled(53, "1")
   expect tab.count(css(".cell.rate")) == 52 * 53 / 2 and tab.count(css("#curve circle")) == 52
   for (cohort, age) in [(0, 52), (25, 27), (0, 1), (51, 1)] {

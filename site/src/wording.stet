@@ -16,6 +16,11 @@ fn format_day(pattern: Str, day: Int) -> Text {
 
 pub fn day_name(day: Int) -> Text { format_day("%a, %b %-d", day) }
 
+// This is only for a day that the history has, which is always in the calendar.
+pub fn day_name_with_year(day: Int) -> Text {
+  "{day_name(day)}, {time.Date.from_day_number(study.first_monday + day).year.zero_pad(4)}"
+}
+
 // A week goes by its Monday, as in "Sep 7".
 pub fn week_name(week: Int) -> Text { format_day("%b %-d", 7 * week) }
 

@@ -18,7 +18,7 @@ const march_notice = "march.csv has 3 people. 3 rows were left out: 1 on the lat
 
 test "a log that stops on a Sunday has no rate for that week" {
   tab = tab_with(march)
-  expect last_day(tab) == "Sat, Mar 21" and tab.texts(css("#notice")) == [march_notice]
+  expect last_day(tab) == "Sat, Mar 21, 2026" and tab.texts(css("#notice")) == [march_notice]
   expect tab.texts(css("tbody .name .heading, tbody .size"))
     == ["Mar 2", "2", "Mar 9", "1", "Mar 16", "0+"]
   expect tab.texts(css("td .rate")) == ["100"] and tab.texts(css("#place_0_1")) == ["100"]
@@ -31,7 +31,7 @@ test "a log that stops on a Sunday has no rate for that week" {
 
 test "a row on the next Monday finishes the week" {
   tab = tab_with(longer_march)
-  expect last_day(tab) == "Sun, Mar 22" and tab.texts(css("#notice")) == [march_notice]
+  expect last_day(tab) == "Sun, Mar 22, 2026" and tab.texts(css("#notice")) == [march_notice]
   expect tab.texts(css("td .rate")) == ["100", "50", "100"]
   expect tab.texts(css("#selection .total, .counts"))
     == ["80.0%", "4 returns in 5 person-weeks, from 3 people."]
@@ -39,6 +39,19 @@ test "a row on the next Monday finishes the week" {
     == ["Basic", "66.7%", "100.0%", "Pro", "33.3%", "50.0%"]
   expect tab.texts(css("#first-week .figure"))
     == ["66.7%", "100.0%", "0.0%", "–", "0.0%", "–", "33.3%", "50.0%"]
+}
+
+test "“Data through” gives a log's year, whichever it is" {
+  (joined, latest, first, last) = each(
+    ("2025-12-31", "2026-01-02", "Mon, Dec 29, 2025", "Thu, Jan 1, 2026"),
+    ("1969-12-30", "1970-01-01", "Mon, Dec 29, 1969", "Wed, Dec 31, 1969"),
+    ("0001-01-01", "0001-01-03", "Mon, Jan 1, 0001", "Tue, Jan 2, 0001"),
+    ("9999-12-20", "9999-12-31", "Mon, Dec 20, 9999", "Thu, Dec 30, 9999"),
+  )
+  tab = tab_with(log_of(["u1,{joined},joined,Pro", "u1,{latest},opened,"]))
+  expect last_day(tab) == last and tab.attribute("Data through", "aria-valuetext") == last
+  tab.type("Data through", "1")
+  expect last_day(tab) == first
 }
 
 test "the rows' order, repeats and a spreadsheet's habits change nothing that's drawn" {
@@ -74,9 +87,9 @@ test "moving to or from a log clears the selection and groups, and shows the las
   tab.click("Play")
   choose_file(tab, "march.csv", longer_march)
   for (plan, day, next) in [
-    ("Basic", "Sun, Mar 22", "A busy autumn"),
+    ("Basic", "Sun, Mar 22, 2026", "A busy autumn"),
     ("Team", "Thu, Jan 7", "march.csv"),
-    ("Pro", "Sun, Mar 22", "Calm waters"),
+    ("Pro", "Sun, Mar 22, 2026", "Calm waters"),
   ] {
     wait(1s)
     expect tab.count(css(".filter")) == 0 and last_day(tab) == day and tab.is_visible("Replay")
@@ -92,7 +105,7 @@ test "a log replaces the earlier one, even under a story's name" {
   narrow_down(tab, "Basic")
   choose_file(tab, "busy", march)
   expect tab.texts(css(".masthead option"))[4..] == ["A mystery", "busy"]
-  expect tab.count(css(".filter")) == 0 and last_day(tab) == "Sat, Mar 21"
+  expect tab.count(css(".filter")) == 0 and last_day(tab) == "Sat, Mar 21, 2026"
 }
 
 test "a log isn't called made-up, stays out of the address, and is forgotten by a reload" {
@@ -205,7 +218,7 @@ test "the example log has everyone and every day, and opens with its story's fig
   tab = open_tab("/?story=busy&sample=1&plan=team&days=40")
   tab.click("Example log")
   choose_file(tab, "example.csv", tab.downloads()[0].text())
-  expect last_day(tab) == "Wed, Jan 6"
+  expect last_day(tab) == "Wed, Jan 6, 2027"
     and tab.texts(css("#plan .group")) == ["Free", "Plus", "Team"]
   expect tab.texts(css(".finding strong"))
     == ["Yes, they stay longer", "Sep 28 cohort", "Week 6 after joining", "Week of Nov 23"]

@@ -1,14 +1,20 @@
 // Winds the date back, to show what could have been known on any day.
 import icons { Icon }
 import ../state/study
-import ../wording { day_name }
+import ../wording { day_name, day_name_with_year }
 
 pub view Timeline() {
-  live last_day = day_name(study.days - 1)
+  // A log can be from any year.
+  live has_year = study.shown_log is not none
+  live last_day = if @has_year {
+    day_name_with_year(study.days - 1)
+  } else {
+    day_name(study.days - 1)
+  }
 
   <div class="timeline">
     <label for="date" class="caption">"Data through"</label>
-    <strong>{@last_day}</strong>
+    <strong class.with-year={@has_year}>{@last_day}</strong>
     <input
       id="date"
       type="range"
