@@ -1,5 +1,5 @@
 // The counts of who came back. A Triangle has no place for a week that hasn't finished, and every
-// rate on the page is read from one.
+// weekly rate on the page is read from one.
 import ./grid { Line, Spot, are_in_order }
 import ./people { Cohort, Returning, is_return }
 import ./tally { Tally, pool }
