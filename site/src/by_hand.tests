@@ -62,3 +62,36 @@ pub fn Census.rate(self, is_chosen: fn(Int, Int) -> Bool) -> Text {
 pub fn Census.only(self, is_kept: fn(Person) -> Bool) -> Census {
   Census { ..self, cohorts: @cohorts.map(members => members.filter(is_kept)) }
 }
+
+// Of the cohorts that `is_chosen` picks and whose week 4 is over, the people who came back in weeks
+// 1 to 4, and all of their people.
+pub fn Census.count_month(self, is_chosen: fn(Int) -> Bool) -> (Int, Int) {
+  var returners = 0, people = 0
+  for cohort, members in @cohorts {
+    sunday = 7 * cohort + 34
+    if sunday >= @days or not is_chosen(cohort) { continue }
+    people += members.size
+    returners += members.count(
+      person => [1, 2, 3, 4].any(age => came_back(person, age, @returning))
+    )
+  }
+
+  (returners, people)
+}
+
+// The "Month 1" column of a story in which every cohort has somebody, from "All cohorts" down.
+pub fn Census.months(self) -> List<Text> {
+  counts = [@count_month(_ => true)]
+    + List.filled_by(@cohorts.size, row => @count_month(cohort => cohort == row))
+  var figures = List<Text>()
+  for index, (returners, people) in counts {
+    if people == 0 {
+      figures.push(if index == 0 { "–" } else { "" })
+    } else {
+      percent = 100.0 * F64(returners) / F64(people)
+      figures.push(if 0.0 < percent < 0.5 { "<1" } else { percent.to_fixed(0) })
+    }
+  }
+
+  figures
+}

@@ -2,6 +2,7 @@
 import time
 import zone
 import ./rules/grid { Axis, Line }
+import ./rules/places { Month }
 import ./rules/tally { Tally }
 import ./state/study
 
@@ -33,6 +34,13 @@ pub fn line_name(line: Line) -> Text {
     :cohort => "{week_name(line.index)} cohort"
     :age => "Week {line.index} after joining"
     :week => "Week of {week_name(line.index)}"
+  }
+}
+
+pub fn month_name(month: Month) -> Text {
+  match month {
+    :overall => "All cohorts, month 1"
+    :cohort(cohort) => "{week_name(cohort)} cohort, month 1"
   }
 }
 

@@ -1,4 +1,4 @@
-// The ticket's logs, and a way to open one in the page.
+// The tickets' logs, and a way to open one in the page.
 import test_tabs { BrowserTab, becomes_true, css }
 import time
 
@@ -26,6 +26,25 @@ pub const march = """
 
 // This one's last Sunday is over.
 pub const longer_march = march + "u4,2026-03-23,opened,\n"
+
+pub const april = """
+  user,date,event,plan
+  u1,2026-03-02,joined,Pro
+  u2,2026-03-03,joined,Basic
+  u3,2026-03-04,joined,Basic
+  u4,2026-03-09,joined,Pro
+  u3,2026-03-08,wrote,
+  u1,2026-03-09,opened,
+  u1,2026-03-17,wrote,
+  u1,2026-03-24,opened,
+  u2,2026-04-05,opened,
+  u3,2026-04-06,wrote,
+  u4,2026-04-06,opened,
+  u4,2026-04-07,opened,
+  u4,2026-04-12,opened,
+  u1,2026-04-13,opened,
+
+  """
 
 pub fn log_of(rows: [Text]) -> Text { "{headings}\n{rows.join("\n")}\n" }
 

@@ -2,9 +2,12 @@
 import ../log/digest { Digest, LeftOut }
 import ../rules/audience { Audience, Group }
 import ../rules/dips { diagnose }
+import ../rules/first_month { FirstMonths }
 import ../rules/grid { Spot }
 import ../rules/people { Returning }
+import ../rules/places { Month }
 import ../rules/so_far
+import ../rules/tally { Tally }
 import ../rules/trend { Trend }
 import ../rules/triangle { Triangle }
 import ../sample/example { example_log }
@@ -48,7 +51,7 @@ pub live listed_log = @log.map(opened => LogFacts {
 pub live shown_log = if @is_log_chosen { @listed_log } else { none }
 
 // These hold the whole history, with the weeks that haven't finished. They're private, so that
-// other files can't make a rate from them, and only get a Triangle or a bare count so far.
+// other files can't make a rate from them, and only get finished tallies or a bare count so far.
 live history = if @is_log_chosen and @log is some(log) {
   log.digest.history
 } else {
@@ -63,6 +66,7 @@ pub live total_weeks = @history.cohorts.size
 pub live plans = @history.plans
 
 pub live counts = Triangle(@cohorts, @returning, @days)
+pub live months = FirstMonths(@cohorts, @returning, @days)
 pub live findings = diagnose(@counts)
 pub live comparison = Trend(@counts, @trend_age, @findings)
 pub live answer = @comparison.answer()
@@ -70,6 +74,18 @@ pub live answer = @comparison.answer()
 // A chart follows the other chart's filter but not its own, so that its groups can be compared.
 pub fn counts_for(group: Group) -> Triangle {
   Triangle(@audience.narrowed_to(group).among(@history.cohorts), @returning, @days)
+}
+
+// This is none while a cohort's figure is still to come.
+pub fn month_tally(month: Month) -> Tally? {
+  :cohort(cohort) = month else return @months.overall()
+
+  // Once its week of joining is over, a cohort with nobody in it has nothing to wait for.
+  if cohort < @counts.weeks() and @cohorts[cohort].is_empty() {
+    return Tally { returned: 0, people: 0 }
+  }
+
+  @months.at(cohort)
 }
 
 pub fn joined_so_far(cohort: Int) -> Int { so_far.joined(@cohorts, cohort, @days) }

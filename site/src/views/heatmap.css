@@ -1,11 +1,17 @@
 /* The names stay put as the rest scrolls, so the padding keeps a focused cell out from under them.
-   It's a cell wider than they are, since the browser won't scroll to one that partly shows. */
-.scroller { --name-width: 3.5rem; overflow-x: auto; scroll-padding-inline-start: calc(var(--name-width) + 2rem) }
+   It reaches to the end of "Month 1", since the browser won't scroll to a figure that partly shows. */
+.scroller {
+  --name-width: 3.5rem;
+  --size-width: 3rem;
+  --month-width: 3.25rem;
+  overflow-x: auto;
+  scroll-padding-inline-start: calc(var(--name-width) + var(--size-width) + var(--month-width));
+}
 
 table {
   width: 100%;
-  min-width: calc(120px + var(--ages) * 30px);
-  max-width: calc(180px + var(--ages) * 70px);
+  min-width: calc(120px + var(--month-width) + var(--ages) * 30px);
+  max-width: calc(180px + var(--month-width) + var(--ages) * 70px);
   table-layout: fixed;
   border-collapse: separate;
   border-spacing: 0;
@@ -19,12 +25,13 @@ th { color: var(--muted-foreground); font-weight: 500 }
 tr { background: none }
 
 .name { width: var(--name-width); padding-inline: 4px; text-align: start }
-.size { width: 3rem; padding-inline-end: 6px; color: var(--muted-foreground); text-align: end }
+.size { width: var(--size-width); padding-inline-end: 6px; color: var(--muted-foreground); text-align: end }
+.month { width: var(--month-width) }
 .handle { width: 1.6rem }
 .axis-titles td { color: var(--muted-foreground); text-align: start }
 .overall > * { padding-block: 3px; color: var(--foreground); font-weight: 700 }
 
-.cell, .heading {
+.cell, .heading, .month-figure {
   display: grid;
   place-content: center;
   width: 100%;
@@ -53,12 +60,22 @@ tr { background: none }
 .cell.hinted { box-shadow: inset 0 0 0 1px var(--foreground) }
 .cell.faded.hinted { opacity: 0.7 }
 
+/* It's an outlined pill with no shading, so that it isn't read as an age. */
+.month-figure { border-radius: 15px; box-shadow: inset 0 0 0 1px var(--border); font-weight: 650; cursor: default }
+.month-figure:not(:empty) { box-shadow: inset 0 0 0 1px var(--muted-foreground) }
+.month-figure.unfinished { background: var(--hatching) }
+
 /* In a long triangle the ages stay put too, and the padding keeps the focus out from under them. */
 .long { max-height: 70vh; scroll-padding-block-start: 64px }
 .long thead tr:last-child > * { position: sticky; top: 0; z-index: 2; background: var(--card) }
 .long thead tr:last-child > .name { left: 0; z-index: 3 }
 .long .overall .name { position: sticky; left: 0; background: var(--card) }
 
+/* From this width on, a story's cells narrow a little so that it never has to scroll. */
+@media (min-width: 760px) {
+  .scroller:not(.long) table { min-width: 0 }
+}
+
 @media (pointer: coarse) {
-  .cell, .heading { height: 30px }
+  .cell, .heading, .month-figure { height: 30px }
 }

@@ -1,11 +1,11 @@
 // The triangle itself. It keeps its full size when the date is wound back, so nothing jumps about.
 import icons { Icon }
 import ../rules/grid { Axis, Line, Spot }
-import ../rules/places { Place, heading_of }
+import ../rules/places { Month, Place, heading_of, place_of }
 import ../rules/so_far
 import ../state/picking
 import ../state/study
-import ../wording { line_name, rate_text, short_rate_text, week_name }
+import ../wording { line_name, month_name, rate_text, short_rate_text, week_name }
 import ./shading { heat_at }
 import ./target { Target }
 
@@ -13,7 +13,7 @@ import ./target { Target }
 pub const fitting_weeks = 19
 
 // This many fit across a phone.
-const phone_weeks = 7
+const phone_weeks = 5
 
 pub view Heatmap() {
   live is_long = study.total_weeks > fitting_weeks
@@ -24,6 +24,7 @@ pub view Heatmap() {
         <tr class="axis-titles">
           <td class="name"></td>
           <td class="size"></td>
+          <td class="month"></td>
           <td class="handle"></td>
           if study.total_weeks > 1 {
             <td colspan={study.total_weeks - 1}>
@@ -37,6 +38,7 @@ pub view Heatmap() {
         <tr>
           <th class="name">"Joined"</th>
           <th class="size">"People"</th>
+          <th scope="col" class="month">"Month 1"</th>
           <td></td>
           for age in 1..study.total_weeks {
             <th scope="col"><Heading line={Line { axis: :age, index: age }}>{age}</Heading></th>
@@ -45,7 +47,9 @@ pub view Heatmap() {
       </thead>
       <tbody>
         <tr class="overall">
-          <th scope="row" colspan="3" class="name">"All cohorts"</th>
+          <th scope="row" colspan="2" class="name">"All cohorts"</th>
+          <td class="month"><MonthFigure month={:overall}/></td>
+          <td></td>
           for age in 1..study.total_weeks { <td>{short_rate_text(study.counts.at_age(age))}</td> }
         </tr>
         for cohort in 0..study.total_weeks { <Row cohort={cohort}/> }
@@ -67,6 +71,7 @@ view Row(cohort: Int) {
         <span data-tip="So far">"+"</span>
       }
     </td>
+    <td class="month"><MonthFigure month={:cohort(cohort)}/></td>
     <td>
       if cohort > 0 {
         <Heading line={Line { axis: :week, index: cohort }}>
@@ -88,6 +93,21 @@ view Heading(line: Line, children: view()) {
     aria-pressed={picking.selected.lines.has(line)}
   >
     children()
+  </Target>
+}
+
+view MonthFigure(month: Month) {
+  live tally = study.month_tally(month)
+  live has_begun = month is :cohort(cohort) and 7 * cohort < study.days
+  live spoken = if @tally is some(tally) { rate_text(tally) } else { "not finished" }
+
+  <Target
+    place={place_of(month)}
+    class="month-figure"
+    class.unfinished={@tally is none and @has_begun}
+    aria-label="{month_name(month)}: {@spoken}"
+  >
+    if @tally is some(tally) { {short_rate_text(tally)} }
   </Target>
 }
 

@@ -18,7 +18,7 @@ test "the week under way has no numbers, and isn't in the row for all cohorts" {
   (tab, census) = (open_tab("/"), census_of())
   expect tab.texts(css("td .under-way")) == List.filled(18, "")
   finished = List.filled_by(17, index => census.percent((_, age) => age == index + 1).to_fixed(0))
-  expect tab.texts(css(".overall td")) == finished + ["–"]
+  expect tab.texts(css(".overall td")) == [census.months()[0], ""] + finished + ["–"]
   expect tab.texts(css("#cohort-18 .name")) == ["Jan 4"]
   by_thursday = census.cohorts[18].count(one => one.weekday_joined <= 3)
   expect tab.texts(css("#cohort-18 .size")) == ["{by_thursday}+"]
@@ -58,7 +58,7 @@ test "in a narrow window, the focus is never hidden behind the cohorts' names" {
   tab = open_tab("/?days=28")
   tab.resize(each(360, 390, 560), 800)
   tab.focus(css("#place_1_17"))
-  for _ in 0..17 {
+  for _ in 0..18 {
     tab.press("left")
     expect not tab.bounding_box(css(":focus")).overlaps(tab.bounding_box(css("#cohort-1 .name")))
   }

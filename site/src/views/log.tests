@@ -224,7 +224,7 @@ test "the example log has everyone and every day, and opens with its story's fig
     == ["Yes, they stay longer", "Sep 28 cohort", "Week 6 after joining", "Week of Nov 23"]
   expect tab.has_text(css("#answer"), "44.0% of newer users opened the app, against 30.1%")
   expect tab.has_text(css(".counts"), "39,080 returns in 127,961 person-weeks")
-  figures = css(".answers, .overall td, td .rate, .key, .beside, .beneath")
+  figures = css(".answers, .overall td, .month, td .rate, .key, .beside, .beneath")
   expect tab.texts(figures) == open_tab("/?story=busy&sample=1").texts(figures)
 }
 

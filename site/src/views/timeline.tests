@@ -18,7 +18,7 @@ test "a bad week isn't counted, or blamed, until its Sunday is over" {
 
 test "no rate, finding or answer moves while a bad week is under way" {
   tab = open_tab("/?days=84&lines={each("", "cohort-7.cohort-11", "week-11.week-12")}")
-  figures = css(".answers, .overall td, td .rate, .key, .beside, .beneath")
+  figures = css(".answers, .overall td, .month, td .rate, .key, .beside, .beneath")
   on_sunday = tab.texts(figures)
   for days in [85, 88, 90] {
     tab.type("Data through", "{days}")
