@@ -14,6 +14,29 @@ test "the page fits each width, and the readout never covers a cell" {
   }
 }
 
+test "a story's whole triangle fits without scrolling, and Month 1's counts cover no cell" {
+  set_time_limit(120s)
+  tab = open_tab("/")
+  for width in [760, 1101, 1440] {
+    tab.resize(width, 900)
+    tab.hover(css(".overall .month-figure"))
+    expect not tab.overflows_horizontally(css(".scroller"))
+    expect not tab.overflows_horizontally(css("th.month"))
+    readout = tab.bounding_box(css("#readout"))
+    expect not tab.bounding_boxes(css(".cell")).any(cell => cell.overlaps(readout))
+  }
+}
+
+test "on a phone, Month 1 and the hint to scroll are in sight" {
+  set_time_limit(120s)
+  tab = open_tab("/")
+  tab.resize(360, 800)
+  frame = tab.bounding_box(css(".scroller"))
+  month = tab.bounding_box(css("th.month"))
+  expect month.x + month.width <= frame.x + frame.width
+  expect tab.bounding_box(css(".axis-titles span")).x + 50.0 <= frame.x + frame.width
+}
+
 test "the triangle stays put as the findings change" {
   set_time_limit(120s)
   tab = open_tab("/")
@@ -109,6 +132,24 @@ test "each corner of 53 cohorts can be reached, with both of its headings in sig
   for cohort in reverse 27..35 {
     tab.press("up")
     expect_focus_is_readable(tab, cohort, 1)
+  }
+}
+
+test "in a long triangle, a Month 1 figure with the focus is never under the names or the ages" {
+  set_time_limit(120s)
+  tab = open_tab("/")
+  tab.resize(360, 800)
+  choose_file(tab, "long.csv", mondays(26))
+  for sideways in [30.0, 70.0, 400.0] {
+    for row in ["#cohort-0", ".overall"] {
+      tab.focus(css("#cohort-24 .month-figure"))
+      tab.scroll_by(css(".scroller"), sideways, 0.0)
+      tab.focus(css("{row} .month-figure"))
+      figure = tab.bounding_box(css(":focus"))
+      expect figure.overlaps(tab.bounding_box(css(".scroller")))
+      expect not figure.overlaps(tab.bounding_box(css("{row} .name")))
+      expect not figure.overlaps(tab.bounding_box(css("th.month")))
+    }
   }
 }
 

@@ -64,6 +64,7 @@ tr { background: none }
 .month-figure { border-radius: 15px; box-shadow: inset 0 0 0 1px var(--border); font-weight: 650; cursor: default }
 .month-figure:not(:empty) { box-shadow: inset 0 0 0 1px var(--muted-foreground) }
 .month-figure.unfinished { background: var(--hatching) }
+.overall > .month { padding-block: 1px }
 
 /* In a long triangle the ages stay put too, and the padding keeps the focus out from under them. */
 .long { max-height: 70vh; scroll-padding-block-start: 64px }
@@ -72,8 +73,13 @@ tr { background: none }
 .long .overall .name { position: sticky; left: 0; background: var(--card) }
 
 /* From this width on, a story's cells narrow a little so that it never has to scroll. */
-@media (min-width: 760px) {
+@media (min-width: 701px) {
   .scroller:not(.long) table { min-width: 0 }
+}
+
+/* On a phone, the hint to scroll would be out of sight at the end of its line. */
+@media (max-width: 420px) {
+  .axis-titles span { display: block }
 }
 
 @media (pointer: coarse) {
