@@ -35,6 +35,13 @@ view Method() {
     "them who returned in a later week, and it has no rate until that Sunday is over. To combine "
     "cells, the page adds up their people first, and divides last."
   </p>
+  <h3>"Month 1"</h3>
+  <p>
+    "This is the percent of a cohort who returned in at least one of weeks 1 to 4 after joining. "
+    "Each person counts once, and “Came on 3+ days” still means three days within one week. A "
+    "cohort has no figure until its week 4 is over, and until then it's left out of the figure "
+    "for “All cohorts”. A selection doesn't change it."
+  </p>
   <h3>"Dips"</h3>
   <p>
     "A cell is low if it's over a tenth below its neighbors on each side. A cohort, an age or a "

@@ -41,3 +41,16 @@ test "the help gives the form of a log" with test_tabs {
     expect tab.has_text(css("dialog"), words)
   }
 }
+
+test "the help says what Month 1 counts" with test_tabs {
+  tab = open_tab("/")
+  tab.click("How it works")
+  for words in [
+    "returned in at least one of weeks 1 to 4 after joining",
+    "Each person counts once",
+    "three days within one week",
+    "no figure until its week 4 is over",
+  ] {
+    expect tab.has_text(css("dialog"), words)
+  }
+}
