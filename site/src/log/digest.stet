@@ -1,6 +1,7 @@
 // Turns a log's rows into a history, or says why they don't make one.
 import time { DayNumber }
 import ../rules/audience { Audience }
+import ../rules/first_month { FirstMonths }
 import ../rules/grid { Spot }
 import ../rules/history { History }
 import ../rules/people { Cohort, Person, Plan, Returning }
@@ -289,6 +290,23 @@ pub proof fn a_rate_needs_a_later_date(
     if days <= history.days
         and Triangle(audience.among(history.cohorts), returning, days).at(spot) is not none {
       sunday = history.first_monday + 7 * (spot.cohort + spot.age) + 6
+      any row in log.rows { row.day > sunday }
+    }
+  }
+}
+
+pub proof fn a_month_needs_a_later_date(
+  log: ActivityLog,
+  days: Size,
+  audience: Audience,
+  returning: Returning,
+  cohort: Int,
+) {
+  claim if digest(log) returns digested {
+    history = digested.history
+    if days <= history.days
+        and FirstMonths(audience.among(history.cohorts), returning, days).at(cohort) is not none {
+      sunday = history.first_monday + 7 * (cohort + 4) + 6
       any row in log.rows { row.day > sunday }
     }
   }

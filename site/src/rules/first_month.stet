@@ -22,7 +22,8 @@ pub fn FirstMonths.new(cohorts: [Cohort], returning: Returning, days: Size) -> F
 
   // Each of its people counts once, however many of the weeks they returned in.
   claim every cohort, tally in result.tallies {
-    tally.people == cohorts[cohort].size
+    result.at(cohort) == tally
+      and tally.people == cohorts[cohort].size
       and tally.returned == cohorts[cohort].count(one => is_month_return(one, returning))
   }
 

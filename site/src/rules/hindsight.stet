@@ -2,6 +2,7 @@
 // finding and answer stays the same. Nothing here is compiled into the page.
 import ./audience { Audience, is_in }
 import ./dips { diagnose }
+import ./first_month { FirstMonths, is_month_return }
 import ./grid { Spot }
 import ./people { Cohort, Person, Returning, is_return }
 import ./selection { Selection }
@@ -89,6 +90,57 @@ proof fn alike_people_count_alike(
       audience,
       returning,
       age,
+    )
+  }
+}
+
+// "Month 1" isn't made from a triangle, so the same is proved of it here.
+pub proof fn unfinished_weeks_change_no_month(
+  one: [Cohort],
+  other: [Cohort],
+  days: Size,
+  audience: Audience,
+  returning: Returning,
+) {
+  require have_the_same_past(one, other, days)
+
+  spec months = FirstMonths(audience.among(one), returning, days)
+  spec other_months = FirstMonths(audience.among(other), returning, days)
+  claim identical(months, other_months)
+
+  prove every cohort, tally in months.tallies { tally == other_months.tallies[cohort] } by {
+    alike_people_have_alike_months(
+      one[cohort],
+      other[cohort],
+      days / 7 - cohort,
+      audience,
+      returning,
+    )
+  }
+}
+
+proof fn alike_people_have_alike_months(
+  one: [Person],
+  other: [Person],
+  unfinished_age: Int,
+  audience: Audience,
+  returning: Returning,
+) {
+  require are_alike(one, other, unfinished_age) and unfinished_age > 4
+
+  spec these = one.filter(person => is_in(person, audience))
+  spec those = other.filter(person => is_in(person, audience))
+  claim these.size == those.size
+  claim these.count(person => is_month_return(person, returning))
+    == those.count(person => is_month_return(person, returning))
+
+  if one.size > 0 {
+    alike_people_have_alike_months(
+      one[..one.size - 1],
+      other[..other.size - 1],
+      unfinished_age,
+      audience,
+      returning,
     )
   }
 }
