@@ -22,7 +22,7 @@ It's written in Stet, and has no server. Stet's pages are experimental, and this
 
 The column after "People" gives the percent of each cohort who returned in at least one of weeks 1 to 4 after joining. It follows what counts as returning, the chosen groups and the date, but not the selection. "Came on 3+ days" still means three days within one week. Point at a figure, tap it or reach it with the arrow keys to see its counts. It selects nothing.
 
-The ticket doesn't say what a cohort shows partway through its first month. It has no figure until the Sunday of its week 4 is over, and until then it's left out of "All cohorts", since a figure from fewer weeks would count the unfinished ones as zero. So the figure for "All cohorts" can be below that row's week 1, 2 or 3, which take in newer cohorts too. A cohort with nobody in it shows "–" as soon as its week of joining is over.
+A cohort has no figure until the Sunday of its week 4 is over, and until then it's left out of "All cohorts", since a figure from fewer weeks would count the unfinished ones as zero. So the figure for "All cohorts" can be below that row's week 1, 2 or 3, which take in newer cohorts too. A cohort with nobody in it shows "–" as soon as its week of joining is over.
 
 These must always hold:
 
@@ -64,7 +64,7 @@ It's proved that:
 
 - A cell has counts exactly when all seven days of its week are over. Any other cell adds nothing to either side of a combined rate, and a count of nobody has no rate.
 - A return is read from that one week of the person's activity, under each of the four definitions.
-- Whoever joins or leaves in a week that hasn't finished, and whatever they do in it, the triangle is the same, for any group and definition. So is every rate, finding and answer that's made from it. A person has one plan for good, so changing plans isn't covered.
+- Whoever joins or leaves in a week that hasn't finished, and whatever they do in it, the triangle is the same, for any group and definition. So is every rate, finding and answer that's made from it, and so is "Month 1". A person has one plan for good, so changing plans isn't covered.
 
 The counts "so far" for the week under way are only tested. So is that the rates, findings and answer stay put as the date moves through that week.
 
@@ -79,6 +79,16 @@ It's proved that:
 - A rate is the returns divided by the people, to within a billionth of a point.
 
 Rounding a rate for the screen is only tested. So are the two figures that views put together: "Share of people", and the rate shown when you point at a heading.
+
+### Month 1
+
+It's proved that:
+
+- A cohort has counts exactly when the Sunday of its week 4 is over. They're its size, and the number of its people who returned in at least one of weeks 1 to 4, each counted once, with each week judged alone.
+- A cohort that has those counts has all four of those cells. They're out of the same people, and none has more returns.
+- "All cohorts" adds up the counts of those cohorts, and no others.
+
+The "–" for an empty cohort whose week 4 isn't over is only tested. So is that a figure neither follows nor changes the selection.
 
 ### A dip is attributed to a calendar week only when several cohorts show it together
 
@@ -110,7 +120,7 @@ The size of a standard error is only tested.
 Once a log's rows have been read from its text, it's proved that:
 
 - Two logs with the same rows, in any order and any number of times, have the same dates, plans and people, down to each day's activity. So every count of people, rate and finding is the same. If one is refused for its dates, so is the other.
-- No week has a rate unless the log has a date after its Sunday, on the log's last day or any earlier one.
+- No week has a rate unless the log has a date after its Sunday, on the log's last day or any earlier one. Nor does a cohort have a "Month 1" rate unless the log has a date after its week 4.
 - The data runs from the Monday of the earliest joining to the day before the latest date.
 - Everyone who joined before the latest date is in their joining week's cohort, once, with their `joined` row's plan, and nobody else is. Their first week, and the later days on which they opened, wrote and shared, are just what their own rows say, leaving out those before they joined or on the latest date.
 - It's refused for its dates exactly when nobody joined before the latest date, a week has no rows, or it would have over 53 cohorts.
@@ -119,11 +129,12 @@ Reading the text is only tested, including which lines are faulty. So are which 
 
 ### The page
 
-Nothing about what's drawn is proved, nor that the page hands your choices to these functions. Page tests read back the cells, rates, bars and lines, and compare them with a separate, plain count of the people.
+Nothing about what's drawn is proved, nor that the page hands your choices to these functions. Page tests read back the cells, "Month 1", rates, bars and lines, and compare them with a separate, plain count of the people.
 
 ## Where the brief was silent
 
 - Weeks run from Monday to Sunday. The week of joining has no return rate. A week under way shows its count so far, but never a rate.
+- A cohort that's partway through its first month has a hatched "Month 1", with no figure and no count so far.
 - A rate over several ages counts a person once for each week, which the page calls person-weeks. "Share of people" counts them once, and its black ticks, which have a key, are the shares in all cohorts.
 - Selected lines of one kind add up, and lines of different kinds narrow each other.
 - A cell's usual count comes from the lower of its two sides: up to three cohorts each way at the same age or, when an age is being judged, the same cohort a week each way. A side adds up its finished cells that aren't on another blamed line. A cell with people in it can be compared if either side has anybody, or for an age, if both do. The usual count is rounded to whole people before it's added up.
@@ -144,6 +155,7 @@ For a log:
 - Lines are numbered as in an editor, and a row of several lines goes by its first. The year 0000 is an impossible date. A file that isn't UTF-8 is refused, and so is a stray carriage return outside quotes.
 - A row that's left out still keeps its week from being a hole. A repeated row that's left out is counted each time in the notice.
 - Someone who joins on the latest date isn't counted, and their earlier rows are "dated before the user joined". Their plan counts toward the six, but isn't charted unless someone else has it.
+- The year in "Data through" always has four digits.
 - While a log is shown, "Example log" gives the story that was shown last, and a reload goes back to what's in the address.
 - A triangle of over 19 cohorts scrolls under its headings. A log of 14 days or fewer is replayed from its first day.
 
