@@ -46,6 +46,7 @@ async function watchOpening() {
     framesWithSign,
     message: document.querySelector("#log-messages").textContent,
     cells: document.querySelectorAll(".cell.rate").length,
+    months: document.querySelectorAll(".month-figure:not(:empty)").length,
     dips: document.querySelectorAll(".finding.axis-week").length,
   };
 }
@@ -116,6 +117,7 @@ try {
       console.log(`${kind.users} people and ${seen.dips} dips opened in ${seen.seconds.toFixed(1)} s`);
       assert.match(seen.message, new RegExp(`has ${kind.users.toLocaleString("en-US")} people. 1 row was left out`));
       assert.equal(seen.cells, (52 * 53) / 2);
+      assert.equal(seen.months, 1 + 49, "all cohorts and each one that has finished week 4 have a Month 1");
       assert.equal(seen.dips, kind.hasDips ? 25 : 0);
       assert.ok(seen.framesWithSign > 1, "the page shows that it's reading");
     }
