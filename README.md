@@ -56,13 +56,13 @@ These must always hold:
 
 ## The rules, and what's proved
 
-The proofs cover the functions in rules/ and log/, for calls that return. They don't rule out an overflow on absurdly large numbers. What a function requires of its arguments, such as a cohort for each finished week, is checked at run time wherever it isn't proved.
+The proofs are about the counting and the analysis, in rules/ and log/, and cover only what's listed here. They don't promise that there's always a result: absurdly large numbers could overflow, and some conditions, such as having a cohort for each finished week, are checked as the page runs.
 
 ### A week that hasn't finished never counts as zero or enters an average
 
 It's proved that:
 
-- A cell has counts exactly when all seven days of its week are over. Any other cell adds nothing to either side of a combined rate, and a count of nobody has no rate.
+- A cell has counts exactly when all seven days of its week are over. Any other cell adds neither people nor returns to a combined rate, and a count of nobody has no rate.
 - A return is read from that one week of the person's activity, under each of the four definitions.
 - Whoever joins or leaves in a week that hasn't finished, and whatever they do in it, the triangle is the same, for any group and definition. So is every rate, finding and answer that's made from it, and so is "Month 1". A person has one plan for good, so changing plans isn't covered.
 
@@ -73,7 +73,7 @@ The counts "so far" for the week under way are only tested. So is that the rates
 It's proved that:
 
 - A group has exactly the people on its plan, with its kind of first week, or both. A cell holds its cohort's size and the number of them who returned, and combining cells adds up each of those.
-- A selection adds up each finished cell that it takes in, once, and no others. It takes in a cell that's on a chosen line of each kind that's chosen.
+- A selection adds up each of its finished cells, once, and no others. Rows add to rows, and likewise columns and diagonals, but a row and a column select only the cell where they cross.
 - The "All cohorts" row adds up every cohort that has finished the age. The return curve adds up the selected cells at each age where they have anybody, and the headcount counts each of their cohorts once.
 - "All cohorts at the same ages" adds up what the curve's people would do at each age's overall rate, to the nearest millionth of a person. A dip's two rates add up its cells' real counts and their usual ones.
 - A rate is the returns divided by the people, to within a billionth of a point.
@@ -92,40 +92,44 @@ The "–" for an empty cohort whose week 4 isn't over is only tested. So is that
 
 ### A dip is attributed to a calendar week only when several cohorts show it together
 
+A line is a cohort, an age or a calendar week, and it's blamed when the page says that a dip follows it. Each cell is judged against its usual count, which comes from its neighbors on two sides, as "Where the brief was silent" describes. A cell is low if it's over a tenth below that count.
+
 It's proved that:
 
-- A blamed week has at least three different cohorts that are each over a tenth below their usual count in that same finished week. They're most of the cohorts that can be compared, and together all of those are at least 15% short. The same goes for the cells of a blamed cohort or age.
+- A blamed week has at least three different cohorts that are low in that same finished week. They're most of the cohorts that can be compared, and together all of those are at least 15% short. The same goes for the cells of a blamed cohort or age.
 - No two cohorts account for a blamed week: whichever two are left out, the others are still 15% short together.
-- A blamed line's evidence has every cell that can be compared, once, whether it's low or healthy. A finished cell is left out only if it has nobody in it, is on another blamed line, or lacks the neighbors to be judged by.
-- A cell's usual count is just what's described below, and the counts on the other blamed lines can't change it. A cell whose rate is as good as either side's is never low.
+- A blamed line is judged on every cell that can be compared, once each, whether it's low or healthy. A finished cell is left out only if it has nobody in it, is on another blamed line, or lacks the neighbors to be judged by.
+- A cell's usual count is worked out as described, without the neighbors that are on other blamed lines. A cell is never low if its rate is as good as that of the remaining neighbors on either side.
 - A dip that's not attributed is a finished cell on no blamed line, at least 25% short.
 
-It's not proved that a real dip is found: code that blamed nothing would meet these claims. Tests check each threshold from both sides, including the standard errors and the first cohort's allowance, which aren't proved, and that the analysis finds what each story planted and no more, on four samples of each, counting everyone who opened the app.
+It's not proved that a blamed line really fell, only that it's below its usual counts. The last few weeks can be blamed just for following a good week, or because each cohort is worse than the one before. Nor is it proved that a real dip is found, and one that lasts four weeks or more can be missed. REVIEWS.md has examples.
+
+The standard errors and the first cohort's allowance are only tested. So is that the page finds what each story planted and no more, on four samples of each, counting everyone who opened the app.
 
 ### Do newer users stay longer?
 
-It's proved that:
+The page splits the cohorts into an older and a newer half, and compares their rates at one age. It's proved that:
 
 - Every cohort in the older half joined before every one in the newer half, and none counts twice. The halves have equally many, or the newer has one more.
 - Between them they have every cohort that has finished the age, except where that cell has nobody, or is in a blamed cohort, a blamed week or an unattributed dip. Each half's rate adds up its cells.
-- It's too early exactly when the older half has fewer than two cohorts. Otherwise the answer is Yes, No or Perhaps exactly when the gap comes to three standard errors. "Stay longer" always has the higher rate in the newer half, and "leave sooner" the lower.
-- Such a gap is a Yes or a No exactly when it's still three standard errors, in the same direction, without any one cohort. So no cohort's absence could level or reverse the rates of a Yes or a No.
+- It's too early exactly when the older half has fewer than two cohorts. Otherwise it's "No clear change" exactly when the gap between the two rates is under three standard errors. "Stay longer" always has the higher rate in the newer half, and "leave sooner" the lower.
+- Any other gap is a Yes or a No if it's still three standard errors, in the same direction, without any one cohort, and otherwise it's a Perhaps. So no cohort's absence could level or reverse the rates of a Yes or a No.
 - A Perhaps names a cohort of the two halves, and each rate without it adds up the whole counts of that half's other cohorts.
-- No cohort's absence leaves fewer standard errors in the answer's direction than the named one's, to within a billionth, and every earlier cohort's leaves more.
+- It names the cohort whose absence weakens the answer most, in standard errors, to within a billionth. Of cohorts that tie exactly, it names the earliest.
 
-The size of a standard error is only tested.
+The size of a standard error is only tested. It's not proved that a gap comes from the users themselves: a dip that was missed stays in the halves, so a long outage can give a Yes or a No when all cohorts are alike.
 
 ### A log
 
 Once a log's rows have been read from its text, it's proved that:
 
 - Two logs with the same rows, in any order and any number of times, have the same dates, plans and people, down to each day's activity. So every count of people, rate and finding is the same. If one is refused for its dates, so is the other.
-- No week has a rate unless the log has a date after its Sunday, on the log's last day or any earlier one. Nor does a cohort have a "Month 1" rate unless the log has a date after its week 4.
+- No week has a rate unless the log has a date after its Sunday, on the log's last day or any earlier one. Nor does a cohort have a "Month 1" rate unless the log has a date after its week 4. Any row's date will do, so one that's up to 13 days too late can make an unfinished week count as finished.
 - The data runs from the Monday of the earliest joining to the day before the latest date.
 - Everyone who joined before the latest date is in their joining week's cohort, once, with their `joined` row's plan, and nobody else is. Their first week, and the later days on which they opened, wrote and shared, are just what their own rows say, leaving out those before they joined or on the latest date.
 - It's refused for its dates exactly when nobody joined before the latest date, a week has no rows, or it would have over 53 cohorts.
 
-Reading the text is only tested, including which lines are faulty. So are which refusal is given, the counts of rows left out, the example log, that the slider and a replay stop at the log's last day, and that a refused log changes nothing but the message. The build checks that no code uses the browser's storage or makes an HTTP request.
+Reading the text is only tested, including which lines are faulty. So are the reason given for a refusal, the counts of rows left out, and the example log. It's also only tested that the slider and a replay stop at the log's last day, and that a refused log changes nothing but the message. The build checks that no code uses the browser's storage or makes an HTTP request.
 
 ### The page
 
