@@ -33,6 +33,14 @@ test "the parts of an address that make no sense are ignored" {
   expect tab.texts(css(".filter")) == ["Week 3 after joining"]
 }
 
+test "a column or a diagonal that the triangle doesn't have is ignored" {
+  line = each("age-0", "week-0", "age-19")
+  tab = open_tab("/?lines={line}")
+  expect tab.is_visible("All finished weeks") and tab.count(css(".filter")) == 0
+  expect tab.texts(css("#selection .total")) == ["30.5%"]
+  expect open_tab("/?lines={line}.cohort-4").texts(css(".filter")) == ["Sep 28 cohort"]
+}
+
 test "the last sample is followed by the first" {
   tab = open_tab("/?sample=4294967295")
   tab.click("New sample")
