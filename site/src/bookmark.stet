@@ -1,7 +1,7 @@
 // The choices that the page's address keeps, so that a reload or a shared link shows the same
 // thing.
 import ./rules/audience { Audience }
-import ./rules/grid { Axis, Line }
+import ./rules/grid { Axis, Line, lies_on }
 import ./rules/people { FirstWeek, Returning }
 import ./rules/selection { Selection }
 import ./sample/stories { Story, StoryPlan, total_days, total_weeks }
@@ -60,6 +60,15 @@ fn read_selection(text: Str) -> Selection {
 }
 
 fn read_line(text: Str) -> Line? {
+  // An address can only select what's drawn. Each column and diagonal has a cell in the first row.
+  claim if result is some(line) {
+    if line.axis == :cohort {
+      0 <= line.index < total_weeks
+    } else {
+      any age in 1..total_weeks { lies_on(0, age, line) }
+    }
+  }
+
   (name, some(number)) = text.cut('-') else return none
   index = try number.to_int()
   if index < 0 or index >= total_weeks { return none }
