@@ -3,6 +3,7 @@
 import ./rules/audience { Audience }
 import ./rules/grid { Axis, Line, lies_on }
 import ./rules/people { FirstWeek, Returning }
+import ./rules/places { heading_of }
 import ./rules/selection { Selection }
 import ./sample/stories { Story, StoryPlan, total_days, total_weeks }
 
@@ -70,7 +71,7 @@ fn read_line(text: Str) -> Line? {
   }
 
   (name, some(number)) = text.cut('-') else return none
-  index = try number.to_int()
-  if index < 0 or index >= total_weeks { return none }
-  Line { axis: try Axis.from_name(name), index }
+  line = Line { axis: try Axis.from_name(name), index: try number.to_int() }
+  if not heading_of(line).is_drawn(total_weeks) { return none }
+  line
 }
