@@ -1,9 +1,11 @@
 #!/usr/bin/env node
 // Opens logs of 500,000 rows in the built site, by the real clock, which page tests don't have.
+// Then it tries one of 324 MB.
 import assert from "node:assert/strict";
 import { writeFile } from "node:fs/promises";
 import { join } from "node:path";
 import { close, folder, openInNewTab } from "./support/built_site.mjs";
+import { writeYearOf } from "./support/year_of.mjs";
 
 // It has 53 cohorts and six plans, and its rows are in no order.
 function makeLog({ users, hasDips }) {
@@ -44,6 +46,12 @@ try {
     }
     assert.ok(Math.min(...runs.map((seen) => seen.seconds)) < 10, "the log opens within ten seconds");
   }
+
+  const huge = join(folder, "huge.csv");
+  await writeYearOf(20_000, huge);
+  const seen = await openInNewTab(huge);
+  assert.match(seen.message, /^huge.csv wasn't opened. It's too large/);
+  assert.match(seen.answer, /44.0% of newer users/, "the story is still shown");
 } finally {
   await close();
 }

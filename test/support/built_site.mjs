@@ -14,8 +14,9 @@ async function findInput() {
 }
 
 async function watchOpening() {
+  const deadline = performance.now() + 90_000;
   let framesWithSign = 0;
-  while (!document.querySelector("#notice, #refusal")) {
+  while (!document.querySelector("#notice, #refusal") && performance.now() < deadline) {
     if (document.querySelector("#reading")) framesWithSign++;
     await new Promise(requestAnimationFrame);
   }
@@ -23,6 +24,7 @@ async function watchOpening() {
   return {
     framesWithSign,
     message: document.querySelector("#log-messages").textContent,
+    answer: document.querySelector("#answer").textContent,
     cells: document.querySelectorAll(".cell.rate").length,
     months: document.querySelectorAll(".month-figure:not(:empty)").length,
     dips: document.querySelectorAll(".finding.axis-week").length,
@@ -44,7 +46,7 @@ const browser = spawn(
   process.env.CHROME_PATH ?? "chromium",
   ["--headless", "--remote-debugging-pipe", "--disable-background-networking", `--user-data-dir=${folder}`]
     .concat(process.getuid() === 0 ? ["--no-sandbox"] : []),
-  { stdio: ["ignore", "ignore", "ignore", "pipe", "pipe"], timeout: 240_000 },
+  { stdio: ["ignore", "ignore", "ignore", "pipe", "pipe"], timeout: 900_000 },
 );
 
 const waiting = new Map();
