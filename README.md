@@ -18,6 +18,8 @@ It's written in Stet, and has no server. Stet's pages are experimental, and this
     stet test --scripts # also times logs of 500,000 rows in the built site
     stet release        # writes the site to site/dist
 
+After a change to how logs are read, also run `stet build && SITE=site/tmp/site slow/huge_logs.mjs`, which takes a few minutes.
+
 ## Month 1
 
 The column after "People" gives the percent of each cohort who returned in at least one of weeks 1 to 4 after joining. It follows what counts as returning, the chosen groups and the date, but not the selection. "Came on 3+ days" still means three days within one week. Point at a figure, tap it or reach it with the arrow keys to see its counts. It selects nothing.
@@ -42,17 +44,19 @@ These must always hold:
 - **People.** A `joined` row gives a user's cohort and plan for good, and plans on other rows are ignored. Their first week is the furthest of `wrote`, `imported` and `invited`, in that order, that they did by the Sunday of their joining week. Every row counts as opening the app that day, and `wrote` and `shared` also count as those.
 - **Dates.** An export usually stops partway through a day, so the data ends the day before the log's latest date. The first cohort is the week of the earliest joining.
 - **Rows left out.** A notice counts each under the first reason that fits: it's on the latest date, its user has no `joined` row, or it's dated before its user joined.
+- **A log can be up to 250 MB,** or 250,000,000 bytes, and a larger file is refused unread. A smaller one is refused too if reading it uses up the browser's memory, as nine million people do.
 - **A log is refused at its first faulty line** for a missing heading, broken quoting, the wrong number of values, an empty user or event, or an impossible date. So it is for a `joined` row with no plan, with a seventh plan, or whose date or plan differs from that user's earlier one.
 - **Otherwise it's refused,** in this order, if nobody joined before the latest date, if a calendar week between the earliest joining and the latest date has no rows, or if it would have over 53 cohorts.
 - **On the page,** it joins the list of stories, in place of any earlier log. Moving to or from it clears the selection and groups, and shows the last day. "Data through" gives the year too, as in "Sun, Apr 12, 2026". A log is never sent, stored or put in the address, so a reload forgets it.
 
-Its limits are that time zones are ignored, nobody changes plan, and a date that's only a few days too late goes unnoticed.
+Its limits are that time zones are ignored, nobody changes plan, and a stray date goes unnoticed if it's up to 13 days late, though it can make an unfinished week count as finished.
 
 These must always hold:
 
 - Reordering a log's rows, or repeating any, never changes a count of people, a rate or a finding.
 - No week has a rate unless the log has a date after its Sunday.
 - A refused log changes nothing but the message.
+- Reading a log always ends with the log or a refusal.
 
 ## The rules, and what's proved
 
@@ -129,7 +133,7 @@ Once a log's rows have been read from its text, it's proved that:
 - Everyone who joined before the latest date is in their joining week's cohort, once, with their `joined` row's plan, and nobody else is. Their first week, and the later days on which they opened, wrote and shared, are just what their own rows say, leaving out those before they joined or on the latest date.
 - It's refused for its dates exactly when nobody joined before the latest date, a week has no rows, or it would have over 53 cohorts.
 
-Reading the text is only tested, including which lines are faulty. So are the reason given for a refusal, the counts of rows left out, and the example log. It's also only tested that the slider and a replay stop at the log's last day, and that a refused log changes nothing but the message. The build checks that no code uses the browser's storage or makes an HTTP request.
+Reading the text is only tested, including which lines are faulty. So are the reason given for a refusal, the counts of rows left out, and the example log. It's also only tested that the slider and a replay stop at the log's last day, that a refused log changes nothing but the message, and that reading always ends, which is tried on files of up to 600 MB. The build checks that no code uses the browser's storage or makes an HTTP request.
 
 ### The page
 

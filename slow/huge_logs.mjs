@@ -29,6 +29,7 @@ async function read(kind) {
   const megabytes = Math.round((await stat(path)).size / 1e6);
   console.log(`${megabytes} MB of ${kind}, after ${seen.seconds.toFixed(0)} s: ${seen.message.slice(0, 140)}`);
   assert.match(seen.message, /^huge.csv (has [\d,]+ (people|person)\. |wasn't opened\. )/);
+  assert.ok(!seen.hasCrashed, "there's no other message");
   if (seen.message.includes("wasn't opened")) assert.match(seen.answer, /44.0% of newer users/, "the story stays");
   return seen;
 }

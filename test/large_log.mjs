@@ -50,7 +50,7 @@ try {
   const huge = join(folder, "huge.csv");
   await writeYearOf(20_000, huge);
   const seen = await openInNewTab(huge);
-  assert.match(seen.message, /^huge.csv wasn't opened. It's too large/);
+  assert.equal(seen.message, "huge.csv wasn't opened. It's too large. A log can be up to 250 MB.");
   assert.match(seen.answer, /44.0% of newer users/, "the story is still shown");
 } finally {
   await close();

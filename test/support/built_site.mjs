@@ -25,6 +25,7 @@ async function watchOpening() {
     framesWithSign,
     message: document.querySelector("#log-messages").textContent,
     answer: document.querySelector("#answer").textContent,
+    hasCrashed: document.body.textContent.includes("Something went wrong"),
     cells: document.querySelectorAll(".cell.rate").length,
     months: document.querySelectorAll(".month-figure:not(:empty)").length,
     dips: document.querySelectorAll(".finding.axis-week").length,

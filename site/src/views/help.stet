@@ -5,6 +5,7 @@ import ../log/digest { most_cohorts }
 import ../log/rows { most_plans }
 import ../rules/dips { line_depth, several }
 import ../state/keys
+import ../state/reading { most_megabytes }
 
 pub view Help() {
   var is_open = false
@@ -92,6 +93,7 @@ view LogForm() {
   <p>
     "The latest date is left out, since an export usually stops partway through a day. So is a "
     "row whose user never joined, or joined later. A log can have up to {most_plans} plans and "
-    "{most_cohorts} cohorts, and needs a row in every week from the earliest joining on."
+    "{most_cohorts} cohorts, and needs a row in every week from the earliest joining on. Its file "
+    "can be up to {most_megabytes} MB."
   </p>
 }

@@ -37,6 +37,7 @@ test "the help gives the form of a log" with test_tabs {
     "u1,2026-03-04,joined,Pro",
     "The latest date is left out",
     "up to 6 plans and 53 cohorts",
+    "can be up to 250 MB",
   ] {
     expect tab.has_text(css("dialog"), words)
   }
