@@ -66,6 +66,26 @@ pub fn mondays(count: Int) -> Text {
   log_of(List.filled_by(count, week => "u{week},{days_after("2025-01-06", 7 * week)},joined,Free"))
 }
 
+// Each week from January 5, 2026 has a cohort of `people(cohort)`, who join on its Monday. On the
+// Monday of each later week, the first `percent(cohort, week)` of them open the app, rounding up.
+pub fn weekly_log(weeks: Int, people: fn(Int) -> Int, percent: fn(Int, Int) -> F64) -> Text {
+  dates = List.filled_by(weeks + 1, week => "{days_after("2026-01-05", 7 * week)}")
+  var rows: List<Text> = ["0-0,{dates[weeks]},opened,"]
+  for cohort in 0..weeks {
+    size = people(cohort)
+    for user in 0..size {
+      rows.push("{cohort}-{user},{dates[cohort]},joined,Pro")
+      for week in cohort + 1..weeks {
+        if F64(100 * user) < F64(size) * percent(cohort, week) {
+          rows.push("{cohort}-{user},{dates[week]},opened,")
+        }
+      }
+    }
+  }
+
+  log_of(rows)
+}
+
 pub fn days_after(start: Str, days: Int) -> time.Date {
   date(start).plus_days(days) else panic("that's in the calendar")
 }

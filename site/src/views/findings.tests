@@ -1,0 +1,74 @@
+// The cards that an analyst reads for logs whose story is known.
+import test_tabs { BrowserTab, css, open_tab }
+import ../log/fixtures { choose_file, weekly_log }
+
+with test_tabs
+
+fn tab_with(log: Str) -> BrowserTab {
+  tab = open_tab("/")
+  choose_file(tab, "weekly.csv", log)
+  tab
+}
+
+fn dips(tab: BrowserTab) -> List<Text> { tab.texts(css(".findings strong")) }
+
+fn expect_answer(tab: BrowserTab, headline: Str, newer: Str, older: Str) {
+  expect tab.texts(css("#answer strong, #answer .caption")) == [
+    headline,
+    "In their week 4, {newer} of newer users opened the app, against {older} of older ones.",
+  ]
+}
+
+// Some testers join a week before the launch, whose first two cohorts are bad.
+fn launch_after(testers: Int, percent: F64) -> Text {
+  weekly_log(
+    13,
+    cohort => if cohort == 0 { testers } else { 1000 },
+    (cohort, _) => if cohort == 0 { percent } else if cohort <= 2 { 10.0 } else { 40.0 },
+  )
+}
+
+test "a few testers don't hide a dip of thousands of people" {
+  set_time_limit(120s)
+  (testers, percent) = each((1, 0.0), (19, 0.0), (1, 100.0), (19, 100.0))
+  tab = tab_with(launch_after(testers, percent))
+  expect dips(tab) == ["Jan 12 cohort", "Jan 19 cohort"]
+  expect tab.texts(css(".findings .caption")) == [
+    "Low in 9 of 9 weeks compared: 10.0% returned, against 40.0% in later cohorts. "
+      + "It's the first cohort, so this may be the start of a rise.",
+    "Low in 9 of 9 weeks compared: 10.0% returned, against 40.0% in nearby cohorts.",
+  ]
+  expect_answer(tab, "No clear change", "40.0%", "40.0%")
+  expect tab.texts(css("#too-small")) == ["1 cohort is too small, so the findings leave it out."]
+  expect tab.texts(css("#cohort-0 .rate")) == List.filled(12, percent.to_fixed(0))
+}
+
+test "a cohort of 20 isn't too small" {
+  set_time_limit(120s)
+  tab = tab_with(launch_after(20, 0.0))
+  expect tab.count(css("#too-small")) == 0 and tab.count(css("#trend circle")) == 9
+  expect not tab.is_visible("Too small, so left out")
+}
+
+test "testers don't hide an outage, and a founder doesn't make a dip" {
+  set_time_limit(120s)
+  tab = tab_with(
+    weekly_log(
+      16,
+      cohort => if cohort < 6 { 1 } else { 1000 },
+      (cohort, week) => if cohort < 6 { 0.0 } else if week == 12 { 10.0 } else { 40.0 },
+    )
+  )
+
+  expect dips(tab) == ["Week of Mar 30"] and tab.has_text(css(".findings"), "6 of 6 cohorts")
+  expect tab.texts(css("#too-small"))
+    == ["6 cohorts are too small, so the findings leave them out."]
+
+  founder = weekly_log(
+    12,
+    cohort => if cohort == 0 { 1 } else { 1000 },
+    (cohort, _) => if cohort == 0 { 100.0 } else { 40.0 },
+  )
+
+  expect dips(tab_with(founder)) == ["None found"]
+}
