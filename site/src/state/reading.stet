@@ -35,7 +35,9 @@ fn outcome_of(file: File) -> Outcome {
 
   // A smaller file can still use up the reader's memory, as when each row is another person.
   await tasks.isolated(() => await read(file)) catch _ {
-    :refused("It's within the limit of {most_megabytes} MB, but too large for the browser's memory.")
+    :refused(
+      "It's within the limit of {most_megabytes} MB, but too large for the browser's memory."
+    )
   }
 }
 
