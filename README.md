@@ -31,6 +31,16 @@ These must always hold:
 - A person counts once in a "Month 1" figure, however many of the four weeks they returned in.
 - A cohort's "Month 1" figure is never below any of its cells for weeks 1 to 4.
 
+## Cohorts that are too small
+
+A log doesn't say who is a tester. So a cohort is too small to compare if it has fewer than 20 people, and under a tenth as many as the largest cohort that has a rate. With groups chosen, only their people count.
+
+It takes no part in any dip, as evidence or as a neighbor, or in either half of the answer. The first cohort that's left is judged and worded as the first cohort. It keeps its cells, and counts in every other figure. A line beneath the cards says how many cohorts with people in them were left out, if any were. That counts only cohorts that have a rate, since the others aren't in the findings whatever their size.
+
+This must always hold:
+
+- What the people in a cohort that's too small do never changes a dip or the answer.
+
 ## Your own log
 
 "Open a log" reads UTF-8 CSV, as a spreadsheet or a database exports it. "Example log" downloads the current story in this form, with everyone and every day.
@@ -102,7 +112,7 @@ It's proved that:
 
 - A blamed week has at least three different cohorts that are low in that same finished week. They're most of the cohorts that can be compared, and together all of those are at least 15% short. The same goes for the cells of a blamed cohort or age.
 - No two cohorts account for a blamed week: whichever two are left out, the others are still 15% short together.
-- A blamed line is judged on every cell that can be compared, once each, whether it's low or healthy. A finished cell is left out only if it has nobody in it, is on another blamed line, or lacks the neighbors to be judged by.
+- A blamed line is judged on every cell that can be compared, once each, whether it's low or healthy. A finished cell is left out only if it has nobody in it, is in a cohort that's too small, is on another blamed line, or lacks the neighbors to be judged by.
 - A cell's usual count is worked out as described, without the neighbors that are on other blamed lines. A cell is never low if its rate is as good as that of the remaining neighbors on either side.
 - A dip that's not attributed is a finished cell on no blamed line, at least 25% short.
 
@@ -115,13 +125,22 @@ The standard errors and the first cohort's allowance are only tested. So is that
 The page splits the cohorts into an older and a newer half, and compares their rates at one age. It's proved that:
 
 - Every cohort in the older half joined before every one in the newer half, and none counts twice. The halves have equally many, or the newer has one more.
-- Between them they have every cohort that has finished the age, except where that cell has nobody, or is in a blamed cohort, a blamed week or an unattributed dip. Each half's rate adds up its cells.
+- Between them they have every cohort that has finished the age, except where that cell has nobody, or is in a cohort that's too small, a blamed cohort, a blamed week or an unattributed dip. Each half's rate adds up its cells.
 - It's too early exactly when the older half has fewer than two cohorts. Otherwise it's "No clear change" exactly when the gap between the two rates is under three standard errors. "Stay longer" always has the higher rate in the newer half, and "leave sooner" the lower.
 - Any other gap is a Yes or a No if it's still three standard errors, in the same direction, without any one cohort, and otherwise it's a Perhaps. So no cohort's absence could level or reverse the rates of a Yes or a No.
 - A Perhaps names a cohort of the two halves, and each rate without it adds up the whole counts of that half's other cohorts.
 - It names the cohort whose absence weakens the answer most, in standard errors, to within a billionth. Of cohorts that tie exactly, it names the earliest.
 
 The size of a standard error is only tested. It's not proved that a gap comes from the users themselves: a dip that was missed stays in the halves, so a long outage can give a Yes or a No when all cohorts are alike.
+
+### Small cohorts
+
+It's proved that:
+
+- Two triangles with the same date and cohort sizes, which differ only in who returned from cohorts that are too small, have the same dips and the same answer. A tester's row can still set a log's latest date, as anyone's can, and a tester's first week decides which group they're in.
+- The cohorts that are said to be left out are just those that have a rate and are too small. The findings treat each as if nobody had joined in it, so it still takes up one of a side's three places.
+
+Which cohort is the first is only tested.
 
 ### A log
 

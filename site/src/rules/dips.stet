@@ -1,6 +1,7 @@
 // Decides whether each dip follows a cohort, an age or a calendar week.
 import ./evidence { Evidence, Reading, are_different_cohorts, gather, read_cell }
 import ./grid { Axis, Line, lies_on, lies_on_any }
+import ./small_cohorts { comparable, first_cohort, is_too_small }
 import ./triangle { Triangle }
 
 // The fewest low cells that a line needs. On a diagonal, each is a different cohort.
@@ -22,9 +23,11 @@ pub data Findings {
   dips: List<Evidence>,
   // Cells that are far too low but belong to no dip, grouped by calendar week.
   strays: List<Evidence>,
+  // The earliest cohort that can be compared.
+  first_cohort: Int? = none,
 }
 
-pub fn diagnose(triangle: Triangle) -> Findings {
+pub fn diagnose(counts: Triangle) -> Findings {
   // A calendar week is blamed only when three or more cohorts, and most of those that can be
   // compared, are low in that same week.
   claim every dip in result.dips {
@@ -43,9 +46,11 @@ pub fn diagnose(triangle: Triangle) -> Findings {
     if dip.line.axis == :week { outlasts_any_two_cohorts(dip) }
   }
 
-  // Nothing is blamed on made-up counts, or on a week that hasn't finished.
+  // Nothing is blamed on made-up counts, a week that hasn't finished or a cohort that's too small.
   claim every dip in result.dips {
-    every reading in dip.readings { triangle.at(reading.spot) == reading.actual }
+    every reading in dip.readings {
+      counts.at(reading.spot) == reading.actual and not is_too_small(counts, reading.spot.cohort)
+    }
   }
 
   // A cell of one dip is never evidence for another, so blamed cohorts can't add up to a bad week.
@@ -58,7 +63,10 @@ pub fn diagnose(triangle: Triangle) -> Findings {
   // A dip is judged on all of its cells that can be compared. Only the other blamed lines are left
   // out of its evidence, and out of its usual counts.
   claim every dip in result.dips {
-    dip.is_whole(triangle, result.dips.map(other => other.line).filter(line => line != dip.line))
+    dip.is_whole(
+      comparable(counts),
+      result.dips.map(other => other.line).filter(line => line != dip.line),
+    )
   }
 
   // Any blamed line has three low cells or more, which are most of them, and is 15% short in all.
@@ -67,15 +75,20 @@ pub fn diagnose(triangle: Triangle) -> Findings {
   // A stray is a finished cell on no blamed line, which is a quarter or more below its usual count.
   claim every stray in result.strays {
     stray.line.axis == :week
-      and stray.is_true(triangle, result.dips.map(dip => dip.line))
+      and stray.is_true(comparable(counts), result.dips.map(dip => dip.line))
       and every reading in stray.readings {
         4 * reading.actual.returned <= 3 * reading.usual.returned
       }
   }
 
+  triangle = comparable(counts)
   dips = confirm(triangle, find_suspects(triangle))
   proof dips_share_no_cell(dips, triangle)
-  Findings { dips, strays: find_strays(triangle, dips.map(dip => dip.line)) }
+  Findings {
+    dips,
+    strays: find_strays(triangle, dips.map(dip => dip.line)),
+    first_cohort: first_cohort(triangle),
+  }
 }
 
 pub spec fn low_cells(dip: Evidence) -> Int {
@@ -106,13 +119,13 @@ spec fn can_be_blamed(dip: Evidence) -> Bool {
   is_wide_and_deep(dip) and (dip.line.axis != :week or outlasts_any_two_cohorts(dip))
 }
 
-fn is_dip(evidence: Evidence) -> Bool {
+fn is_dip(evidence: Evidence, triangle: Triangle) -> Bool {
   claim if result { can_be_blamed(evidence) }
 
   low = evidence.low_count()
   is_widespread = low >= several and 2 * low > evidence.readings.size
   is_widespread
-    and falls_short(evidence, line_errors)
+    and falls_short(evidence, line_depth + edge_allowance(evidence.line, triangle), line_errors)
     and (evidence.line.axis != :week or falls_short_without_any_two(evidence))
 }
 
@@ -126,15 +139,16 @@ fn falls_short_without_any_two(week: Evidence) -> Bool {
         reading => reading.spot.cohort != one.spot.cohort
           and reading.spot.cohort != other.spot.cohort
       )
-      if not falls_short(Evidence { line: week.line, readings: rest }, rest_errors) { return false }
+      if not falls_short(Evidence { line: week.line, readings: rest }, line_depth, rest_errors) {
+        return false
+      }
     }
   }
 
   true
 }
 
-fn falls_short(evidence: Evidence, errors: F64) -> Bool {
-  depth = line_depth + edge_allowance(evidence.line)
+fn falls_short(evidence: Evidence, depth: Int, errors: F64) -> Bool {
   is_deep = 100 * evidence.missing() >= depth * evidence.usual().returned
 
   // A cohort's cells are the same people again and again, so they're only worth one cell.
@@ -144,8 +158,8 @@ fn falls_short(evidence: Evidence, errors: F64) -> Bool {
 
 // The first cohort has neighbors on one side only, so at the foot of a steady rise it looks low.
 // It has to be this many percent further below them.
-fn edge_allowance(line: Line) -> Int {
-  if line.axis == :cohort and line.index == 0 { 20 } else { 0 }
+fn edge_allowance(line: Line, triangle: Triangle) -> Int {
+  if line.axis == :cohort and line.index == first_cohort(triangle) { 20 } else { 0 }
 }
 
 // Takes the strongest dip, sets its cells aside, and looks again.
@@ -153,7 +167,8 @@ fn find_suspects(triangle: Triangle) -> List<Line> {
   lines = Axis.all.flat_map(axis => List.filled_by(triangle.weeks(), index => Line { axis, index }))
   var suspects = List<Line>()
   loop {
-    candidates = lines.map(line => gather(triangle, line, suspects)).filter(is_dip)
+    candidates =
+      lines.map(line => gather(triangle, line, suspects)).filter(dip => is_dip(dip, triangle))
     strongest = candidates.max_by(candidate => candidate.strength()) else break
     suspects.push(strongest.line)
   }
@@ -167,16 +182,16 @@ fn confirm(triangle: Triangle, suspects: [Line]) -> List<Evidence> {
 
   // One that's cleared gives its cells back, so the rest are then judged again.
   var dips = gather_apart(triangle, suspects)
-  while not dips.all(is_dip) {
+  while not dips.all(dip => is_dip(dip, triangle)) {
     invariant are_judged_apart(dips, triangle)
 
-    dips = gather_apart(triangle, dips.filter(is_dip).map(dip => dip.line))
+    dips = gather_apart(triangle, dips.filter(dip => is_dip(dip, triangle)).map(dip => dip.line))
   }
 
   if not dips.is_empty() { return dips }
 
   // Suspects can all clear each other, though one is a dip by itself. Then the strongest stands.
-  alone = suspects.map(line => gather(triangle, line, [])).filter(is_dip)
+  alone = suspects.map(line => gather(triangle, line, [])).filter(dip => is_dip(dip, triangle))
   strongest = alone.max_by(dip => dip.strength()) else return []
   [strongest]
 }
@@ -214,7 +229,7 @@ fn find_strays(triangle: Triangle, blamed: [Line]) -> List<Evidence> {
 
   readings = triangle.spots().filter_map(spot => read_cell(triangle, spot, :week, blamed))
   prove every reading in readings { reading.is_true(triangle, :week, blamed) }
-  by_week(readings.filter(is_stray))
+  by_week(readings.filter(reading => is_stray(reading, triangle)))
 }
 
 fn by_week(cells: [Reading]) -> List<Evidence> {
@@ -230,10 +245,10 @@ fn by_week(cells: [Reading]) -> List<Evidence> {
     .sorted_by(stray => stray.line.index)
 }
 
-fn is_stray(reading: Reading) -> Bool {
+fn is_stray(reading: Reading, triangle: Triangle) -> Bool {
   claim if result { 4 * reading.actual.returned <= 3 * reading.usual.returned }
 
-  depth = cell_depth + edge_allowance(reading.spot.line(:cohort))
+  depth = cell_depth + edge_allowance(reading.spot.line(:cohort), triangle)
   is_deep = 100 * reading.actual.returned <= (100 - depth) * reading.usual.returned
   is_deep and reading.usual.errors_above(reading.actual) >= cell_errors
 }

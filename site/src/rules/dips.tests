@@ -12,7 +12,7 @@ fn with_drop(is_hit: fn(Spot) -> Bool, percent: Int = 50, size: Int = 300) -> Fi
 fn blamed(findings: Findings) -> List<Line> { findings.dips.map(dip => dip.line) }
 
 test "a curve that only falls with age has no dips" {
-  expect with_drop(_ => false) == Findings { dips: [], strays: [] }
+  expect with_drop(_ => false) == Findings { dips: [], strays: [], first_cohort: 0 }
 }
 
 test "a low row, column or diagonal is blamed, and nothing else is" {
@@ -67,7 +67,7 @@ test "a shallow dip, or one among a handful of people, isn't reported" {
 
 test "a triangle with few weeks, or with nobody, has no findings" {
   triangle = triangle_of(each(0, 1, 2, 6), each(0, 10), _ => 0)
-  expect diagnose(triangle) == Findings { dips: [], strays: [] }
+  expect diagnose(triangle) is Findings { dips: [], strays: [], .. }
 }
 
 test "the foot of a steady rise isn't a dip" {

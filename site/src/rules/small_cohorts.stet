@@ -1,8 +1,47 @@
 // Keeps a few testers from deciding what the page says of thousands of people.
 import ./dips { diagnose }
 import ./grid { Spot }
+import ./tally { Tally }
 import ./trend { Trend }
-import ./triangle { Triangle }
+import ./triangle { Triangle, same_cells_make_the_same_triangle }
+
+// A cohort of this many people is compared however large the others are.
+pub const enough_people = 20
+
+// The cohorts that have a rate, but are too small to compare.
+pub fn small_cohorts(counts: Triangle) -> List<Int> {
+  claim result == range_list(0, counts.days / 7)
+    .filter(cohort => counts.people_in(cohort) > 0 and is_too_small(counts, cohort))
+
+  cohorts = List.filled_by(counts.weeks(), cohort => cohort)
+  largest = cohorts.map(cohort => counts.people_in(cohort)).max() else return []
+  cohorts.filter(cohort => {
+    people = counts.people_in(cohort)
+    0 < people < enough_people and 10 * people < largest
+  })
+}
+
+// What the findings are made from. A cohort that's too small has nobody in it here.
+pub fn comparable(counts: Triangle) -> Triangle {
+  claim result.days == counts.days
+  claim every spot: Spot {
+    if counts.at(spot) is some(tally) {
+      result.at(spot)
+        == if is_too_small(counts, spot.cohort) { Tally { returned: 0, people: 0 } } else { tally }
+    }
+  }
+
+  counts.emptied(small_cohorts(counts))
+}
+
+// The earliest cohort that has a rate.
+pub fn first_cohort(triangle: Triangle) -> Int? {
+  for cohort in 0..triangle.weeks() {
+    if triangle.people_in(cohort) > 0 { return cohort }
+  }
+
+  none
+}
 
 // It has fewer than 20 people, and under a tenth as many as the largest cohort that has a rate.
 pub spec fn is_too_small(counts: Triangle, cohort: Int) -> Bool {
@@ -21,4 +60,6 @@ pub proof fn small_cohorts_change_no_finding(one: Triangle, other: Triangle, age
 
   claim diagnose(one) == diagnose(other)
   claim Trend(one, age, diagnose(one)).answer() == Trend(other, age, diagnose(other)).answer()
+
+  same_cells_make_the_same_triangle(comparable(one), comparable(other))
 }

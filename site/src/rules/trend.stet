@@ -1,6 +1,7 @@
 // Whether newer users stay longer. Cohorts are only ever compared at the same age.
 import ./dips { Findings }
 import ./grid { Spot, are_in_order, lies_on }
+import ./small_cohorts { comparable, is_too_small }
 import ./tally { Tally }
 import ./triangle { Triangle, is_finished }
 
@@ -26,15 +27,15 @@ pub data Half { spots: List<Spot>, tally: Tally }
 // What the halves add up to without one cohort, when every other stays in its own half.
 pub data Absence { cohort: Int, older: Tally, newer: Tally }
 
-pub fn Trend.new(triangle: Triangle, age: Int, findings: Findings) -> Trend {
-  claim every spot in result.older.spots { spot.age == age and is_finished(spot, triangle.days) }
-  claim every spot in result.newer.spots { spot.age == age and is_finished(spot, triangle.days) }
-  claim result.older.tally == triangle.combined(result.older.spots)
-  claim result.newer.tally == triangle.combined(result.newer.spots)
+pub fn Trend.new(counts: Triangle, age: Int, findings: Findings) -> Trend {
+  claim every spot in result.older.spots { spot.age == age and is_finished(spot, counts.days) }
+  claim every spot in result.newer.spots { spot.age == age and is_finished(spot, counts.days) }
+  claim result.older.tally == counts.combined(result.older.spots)
+  claim result.newer.tally == counts.combined(result.newer.spots)
 
   // Only a cohort with somebody in it makes up a half's numbers.
   claim every spot in result.older.spots + result.newer.spots {
-    (triangle.cell(spot.cohort, spot.age)?.people else 0) > 0
+    (counts.cell(spot.cohort, spot.age)?.people else 0) > 0
   }
 
   // Every older cohort joined before every newer one, and no cohort counts twice.
@@ -47,11 +48,15 @@ pub fn Trend.new(triangle: Triangle, age: Int, findings: Findings) -> Trend {
   // They really are halves, and an odd cohort goes to the newer one.
   claim 0 <= result.newer.spots.size - result.older.spots.size <= 1
 
-  // Between them they have every cohort that has a rate at the age, but for those in a dip.
+  // Between them they have every cohort that has a rate at the age, but for those that are too
+  // small or in a dip.
   claim result.age == age
   claim every spot: Spot {
     (result.older.spots.has(spot) or result.newer.spots.has(spot))
-      == (spot.age == age and triangle.has_rate(spot) and not is_left_out(spot, findings))
+      == (spot.age == age
+        and counts.has_rate(spot)
+        and not is_too_small(counts, spot.cohort)
+        and not is_left_out(spot, findings))
   }
 
   // Each of their cohorts is left out in turn, from the earliest, and the others' counts are added
@@ -59,10 +64,11 @@ pub fn Trend.new(triangle: Triangle, age: Int, findings: Findings) -> Trend {
   claim result.absences.map(absence => absence.cohort)
     == (result.older.spots + result.newer.spots).map(spot => spot.cohort)
   claim every absence in result.absences {
-    adds_up_the_others(absence.older, triangle, result.older.spots, absence.cohort)
-      and adds_up_the_others(absence.newer, triangle, result.newer.spots, absence.cohort)
+    adds_up_the_others(absence.older, counts, result.older.spots, absence.cohort)
+      and adds_up_the_others(absence.newer, counts, result.newer.spots, absence.cohort)
   }
 
+  triangle = comparable(counts)
   column = List.filled_by(triangle.weeks(), cohort => Spot { cohort, age })
   prove every spot: Spot {
     if spot.age == age and is_finished(spot, triangle.days) { column[spot.cohort] == spot }

@@ -69,6 +69,31 @@ pub fn Triangle.has_rate(self, spot: Spot) -> Bool {
   @at(spot) is some(tally) and tally.people > 0
 }
 
+// How many people a cohort's rates are out of. That's 0 if it has no finished cell.
+pub fn Triangle.people_in(self, cohort: Int) -> Int {
+  claim result == (@cell(cohort, 1)?.people else 0)
+
+  @at(Spot { cohort, age: 1 })?.people else 0
+}
+
+// The same triangle, as if nobody had joined in these cohorts.
+pub fn Triangle.emptied(self, cohorts: [Int]) -> Triangle {
+  claim result.days == @days
+  claim every spot: Spot {
+    if @at(spot) is some(tally) {
+      result.at(spot)
+        == if cohorts.has(spot.cohort) { Tally { returned: 0, people: 0 } } else { tally }
+    }
+  }
+
+  nobody = Tally { returned: 0, people: 0 }
+  rows = List.filled_by(@weeks(), cohort => {
+    @rows[cohort].map(tally => if cohorts.has(cohort) { nobody } else { tally })
+  })
+
+  Triangle { days: @days, rows }
+}
+
 // Every finished spot, a row at a time.
 pub fn Triangle.spots(self) -> List<Spot> {
   claim every spot in result { is_finished(spot, @days) }

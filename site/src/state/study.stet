@@ -6,6 +6,7 @@ import ../rules/first_month { FirstMonths }
 import ../rules/grid { Spot }
 import ../rules/people { Returning }
 import ../rules/places { Month }
+import ../rules/small_cohorts { small_cohorts }
 import ../rules/so_far
 import ../rules/tally { Tally }
 import ../rules/trend { Trend }
@@ -67,6 +68,7 @@ pub live plans = @history.plans
 
 pub live counts = Triangle(@cohorts, @returning, @days)
 pub live months = FirstMonths(@cohorts, @returning, @days)
+pub live too_small = small_cohorts(@counts)
 pub live findings = diagnose(@counts)
 pub live comparison = Trend(@counts, @trend_age, @findings)
 pub live answer = @comparison.answer()

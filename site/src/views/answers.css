@@ -1,4 +1,7 @@
-.answers { display: grid; grid-template-columns: minmax(19rem, 1fr) minmax(0, 3fr); gap: 12px }
+.answers { position: relative; display: grid; grid-template-columns: minmax(19rem, 1fr) minmax(0, 3fr); gap: 12px; margin-bottom: 8px }
+
+/* This sits in the gap beneath the cards, so that it doesn't move the triangle either. */
+#too-small { position: absolute; top: 100%; padding: 1px 14px 0; white-space: nowrap }
 
 /* The cards keep to one row of one height, so the triangle stays put as they come and go. */
 .findings { display: grid; grid-auto-flow: column; grid-auto-columns: minmax(13.5rem, 1fr); gap: 12px; overflow-x: auto }
@@ -38,5 +41,6 @@ strong { font: 700 1.2rem/1.25 var(--font-heading) }
 
 @media (max-width: 700px) {
   .answers { grid-template-columns: minmax(0, 1fr) }
+  #too-small { padding-inline: 0 }
   #answer { min-height: 8.7rem; padding-bottom: 11px }
 }

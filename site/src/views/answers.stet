@@ -55,7 +55,15 @@ pub view Answers() {
         </div>
       }
     </div>
+    if not study.too_small.is_empty() {
+      <p id="too-small" class="caption">{tell_too_small(study.too_small.size)}</p>
+    }
   </section>
+}
+
+table tell_too_small(cohorts: Int) -> Text {
+  1    => "1 cohort is too small, so the findings leave it out."
+  else => "{cohorts} cohorts are too small, so the findings leave them out."
 }
 
 view TrendAnswer() {
@@ -83,8 +91,9 @@ fn explain_dip(dip: Evidence) -> Text {
   share = "{dip.low_count()} of {dip.readings.size}"
   rates = "{rate_text(dip.actual())} returned, against {rate_text(dip.usual())}"
   match dip.line.axis {
-    :cohort if dip.line.index == 0 => "Low in {share} weeks compared: {rates} in later cohorts. "
-      + "It's the first cohort, so this may be the start of a rise."
+    :cohort if dip.line.index == study.findings.first_cohort =>
+      "Low in {share} weeks compared: {rates} in later cohorts. "
+        + "It's the first cohort, so this may be the start of a rise."
     :cohort => "Low in {share} weeks compared: {rates} in nearby cohorts."
     :age => "Low in {share} cohorts compared: {rates} at nearby ages."
     :week => "{share} cohorts compared fell together: {rates} in nearby cohorts at the same ages."

@@ -41,6 +41,9 @@ test "a few testers don't hide a dip of thousands of people" {
   expect_answer(tab, "No clear change", "40.0%", "40.0%")
   expect tab.texts(css("#too-small")) == ["1 cohort is too small, so the findings leave it out."]
   expect tab.texts(css("#cohort-0 .rate")) == List.filled(12, percent.to_fixed(0))
+  expect tab.count(css("#trend .too-small circle")) == 1
+    and tab.is_visible("Too small, so left out")
+  expect tab.count(css("#trend .left-out circle")) == 2
 }
 
 test "a cohort of 20 isn't too small" {
@@ -48,6 +51,20 @@ test "a cohort of 20 isn't too small" {
   tab = tab_with(launch_after(20, 0.0))
   expect tab.count(css("#too-small")) == 0 and tab.count(css("#trend circle")) == 9
   expect not tab.is_visible("Too small, so left out")
+}
+
+test "a cohort's size is that of the chosen group, and a small one counts in other figures" {
+  set_time_limit(120s)
+  log = weekly_log(6, _ => 100, (_, _) => 40.0)
+  tab = tab_with(log.replace("01-12,joined,Pro", "01-12,joined,Free") + "new,2026-01-12,joined,Pro")
+  expect tab.count(css("#too-small")) == 0
+  tab.click(css(".group", text: "Pro"))
+  expect tab.has_text(css("#too-small"), "1 cohort is")
+  expect tab.texts(css(".counts")) == ["440 returns in 1,104 person-weeks, from 401 people."]
+
+  // The other cohorts have nobody on this plan, so nobody is left out.
+  tab.click(css(".group", text: "Free"))
+  expect tab.count(css("#too-small")) == 0
 }
 
 test "testers don't hide an outage, and a founder doesn't make a dip" {

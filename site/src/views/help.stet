@@ -4,6 +4,7 @@ import widgets/shortcuts
 import ../log/digest { most_cohorts }
 import ../log/rows { most_plans }
 import ../rules/dips { line_depth, several }
+import ../rules/small_cohorts { enough_people }
 import ../state/keys
 import ../state/reading { most_megabytes }
 
@@ -50,6 +51,13 @@ view Method() {
     "together they fall {line_depth}% short and by more than chance would explain. A week must "
     "still be that short without any two of its cohorts. A cell where two dips cross counts for "
     "neither, so a dip's own rate can differ from its whole line's."
+  </p>
+  <h3>"Cohorts that are too small"</h3>
+  <p>
+    "A cohort is too small to compare if it has fewer than {enough_people} people, and under a tenth "
+    "as many as the largest cohort that has a rate. With groups chosen, only their people count. It "
+    "takes no part in any dip, as evidence or as a neighbor, or in either half of the answer. It "
+    "keeps its cells, and counts in every other figure."
   </p>
   <h3>"Two estimated rates"</h3>
   <p>

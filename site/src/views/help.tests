@@ -55,3 +55,12 @@ test "the help says what Month 1 counts" with test_tabs {
     expect tab.has_text(css("dialog"), words)
   }
 }
+
+test "the help says which cohorts are too small" with test_tabs {
+  tab = open_tab("/")
+  tab.click("How it works")
+  expect tab.has_text(
+    css("dialog"),
+    "fewer than 20 people, and under a tenth as many as the largest",
+  )
+}

@@ -9,8 +9,11 @@ import ./chart { Chart, Dot, Legend, Level, Mark, Ring, Scale }
 
 live spots = study.counts.spots().filter(spot => spot.age == study.trend_age)
 
+live too_small = @spots.filter(spot => study.too_small.has(spot.cohort))
+
 live left_out = @spots.filter(
   spot => study.counts.has_rate(spot)
+    and not @too_small.has(spot)
     and not study.comparison.older.spots.has(spot)
     and not study.comparison.newer.spots.has(spot)
 )
@@ -38,12 +41,14 @@ pub view TrendChart() {
       <g class="older"><Cohorts half={study.comparison.older}/></g>
       <g class="newer"><Cohorts half={study.comparison.newer}/></g>
       <g class="left-out"><Dots shown={@left_out}/></g>
+      <g class="too-small"><Dots shown={@too_small}/></g>
       <DecisiveCohort/>
     </Chart>
     <Legend>
       <span class="older">"Older {rate_text(study.comparison.older.tally)}"</span>
       <span class="newer">"Newer {rate_text(study.comparison.newer.tally)}"</span>
       if not @left_out.is_empty() { <span class="left-out">"In a dip, so left out"</span> }
+      if not @too_small.is_empty() { <span class="too-small">"Too small, so left out"</span> }
       if study.answer.doubt() is some(doubt) {
         <span class="decisive">"The answer rests on the {week_name(doubt.cohort)} cohort"</span>
       }
