@@ -19,6 +19,24 @@ fn expect_answer(tab: BrowserTab, headline: Str, newer: Str, older: Str) {
   ]
 }
 
+test "every week of a long outage is blamed, and left out of the answer" {
+  set_time_limit(120s)
+  tab = tab_with(weekly_log(24, _ => 500, (_, week) => if 10 <= week <= 13 { 10.0 } else { 40.0 }))
+  expect dips(tab) == ["Week of Mar 16", "Week of Mar 23", "Week of Mar 30", "Week of Apr 6"]
+  expect tab.count(css(".finding.axis-week")) == 4
+  expect tab.texts(css(".findings .caption"))
+    .all(it => it.contains("10.0% returned, against 40.0%"))
+  expect_answer(tab, "No clear change", "40.0%", "40.0%")
+}
+
+test "so is every week of an outage that's still going on" {
+  set_time_limit(120s)
+  tab = tab_with(weekly_log(20, _ => 100, (_, week) => if week >= 16 { 10.0 } else { 40.0 }))
+  expect dips(tab) == ["Week of Apr 27", "Week of May 4", "Week of May 11", "Week of May 18"]
+  expect tab.count(css(".finding.axis-week")) == 4
+  expect_answer(tab, "No clear change", "40.0%", "40.0%")
+}
+
 // Some testers join a week before the launch, whose first two cohorts are bad.
 fn launch_after(testers: Int, percent: F64) -> Text {
   weekly_log(
