@@ -31,6 +31,14 @@ These must always hold:
 - A person counts once in a "Month 1" figure, however many of the four weeks they returned in.
 - A cohort's "Month 1" figure is never below any of its cells for weeks 1 to 4.
 
+## Unusual weeks
+
+A dip's card sets cohorts against each other at the same age. To learn whether anyone changed, the page also follows the same cohorts from week to week, against the last ordinary week. It allows for age by cutting each cohort's earlier count by as much as the three cohorts before it lost between the same ages, in ordinary weeks. A clear rise or fall is one of 15% and three standard errors.
+
+- **An outage begins** with a clear fall, in several cohorts or most. Each of its weeks is set against the weeks before and after the outage, however long it is, and has its own card.
+- **It's over** in the first week when returns clearly rise from the week before, or are back within a tenth of the last ordinary week's. If they're still clearly down after a rise, another begins.
+- **The limit of that rule** is that a log can't tell an outage from a change for good. If all cohorts fall together and never come back, every week since is blamed and left out of the answer, however many there are.
+
 ## Cohorts that are too small
 
 A log doesn't say who is a tester. So a cohort is too small to compare if it has fewer than 20 people, and under a tenth as many as the largest cohort that has a rate. With groups chosen, only their people count.
@@ -164,11 +172,12 @@ Nothing about what's drawn is proved, nor that the page hands your choices to th
 - A cohort that's partway through its first month has a hatched "Month 1", with no figure and no count so far.
 - A rate over several ages counts a person once for each week, which the page calls person-weeks. "Share of people" counts them once, and its black ticks, which have a key, are the shares in all cohorts.
 - Selected lines of one kind add up, and lines of different kinds narrow each other.
-- A cell's usual count comes from the lower of its two sides: up to three cohorts each way at the same age or, when an age is being judged, the same cohort a week each way. A side adds up its finished cells that aren't on another blamed line. A cell with people in it can be compared if either side has anybody, or for an age, if both do. The usual count is rounded to whole people before it's added up.
+- A cell's usual count comes from the lower of its two sides: up to three cohorts each way at the same age or, when an age is being judged, the same cohort a week each way. A side adds up its finished cells that aren't on another blamed line or, when a week or a single cell is being judged, in another unusual week. If three or more such weeks in a row take up a whole side, it's the three cohorts beyond them. A cell with people in it can be compared if either side has anybody, or for an age, if both do. The usual count is rounded to whole people before it's added up.
 - A line is blamed when at least three of its cells, and most of those compared, are low, and together they're 15% and three standard errors short. Cells that are 25% and 3.5 standard errors short, but on no blamed line, are reported as not attributed. The first cohort has only one side, so it has to be 20 points further short.
 - A blamed first cohort's card sets it against "later cohorts", and says that this may be the start of a rise. A blamed week's sets it against "nearby cohorts at the same ages".
 - A calendar week also has to be 15% and 1.5 standard errors short without any two of its cohorts.
 - A line that's suspected and then cleared gives its cells back, and the rest are judged again. If that clears them all, the strongest that's a dip by itself is blamed.
+- After fewer than four ordinary weeks, an outage has to begin with a fall of 35%, since only a cohort or two show what age does. One that begins in the third week that has rates also has to end. None begins earlier, or just after an ordinary week that rose by over a tenth. Once an outage is too long for any cohort to show what age does, returns are compared as they are.
 - So a dip has to stand out from its neighbors. A lasting drop at some age isn't called one, week 1 can't be blamed as an age, and within one plan or kind of first week a dip is often missed.
 - Newer users "stay longer" when the newer half of the cohorts is three standard errors above the older half at one age, and "leave sooner" when it's as far below. Blamed cohorts, blamed weeks and unattributed dips are left out of that comparison.
 - One cohort may not decide a Yes or a No. Each cohort of the two halves is left out in turn, with the others staying in their own halves. Unless the gap is still three standard errors in the same direction every time, the answer is "Perhaps".

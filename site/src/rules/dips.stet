@@ -1,7 +1,8 @@
 // Decides whether each dip follows a cohort, an age or a calendar week.
-import ./evidence { Evidence, Reading, are_different_cohorts, gather, read_cell }
+import ./evidence { Evidence, Reading, are_different_cohorts, gather }
 import ./grid { Axis, Line, lies_on, lies_on_any }
 import ./small_cohorts { comparable, first_cohort, is_too_small }
+import ./spells { Spells }
 import ./triangle { Triangle }
 
 // The fewest low cells that a line needs. On a diagonal, each is a different cohort.
@@ -28,6 +29,8 @@ pub data Findings {
 }
 
 pub fn diagnose(counts: Triangle) -> Findings {
+  spec compared = comparable(counts)
+
   // A calendar week is blamed only when three or more cohorts, and most of those that can be
   // compared, are low in that same week.
   claim every dip in result.dips {
@@ -61,13 +64,8 @@ pub fn diagnose(counts: Triangle) -> Findings {
   }
 
   // A dip is judged on all of its cells that can be compared. Only the other blamed lines are left
-  // out of its evidence, and out of its usual counts.
-  claim every dip in result.dips {
-    dip.is_whole(
-      comparable(counts),
-      result.dips.map(other => other.line).filter(line => line != dip.line),
-    )
-  }
+  // out of its evidence. They're left out of its usual counts too, as are unusual weeks for a week.
+  claim are_judged_apart(result.dips, compared, Spells(compared))
 
   // Any blamed line has three low cells or more, which are most of them, and is 15% short in all.
   claim every dip in result.dips { is_wide_and_deep(dip) }
@@ -75,18 +73,22 @@ pub fn diagnose(counts: Triangle) -> Findings {
   // A stray is a finished cell on no blamed line, which is a quarter or more below its usual count.
   claim every stray in result.strays {
     stray.line.axis == :week
-      and stray.is_true(comparable(counts), result.dips.map(dip => dip.line))
+      and stray.is_true(
+        compared,
+        result.dips.map(dip => dip.line) + Spells(compared).unusual_for(stray.line),
+      )
       and every reading in stray.readings {
         4 * reading.actual.returned <= 3 * reading.usual.returned
       }
   }
 
   triangle = comparable(counts)
-  dips = confirm(triangle, find_suspects(triangle))
-  proof dips_share_no_cell(dips, triangle)
+  spells = Spells(triangle)
+  dips = confirm(triangle, spells, find_suspects(triangle, spells))
+  proof dips_share_no_cell(dips, triangle, spells)
   Findings {
     dips,
-    strays: find_strays(triangle, dips.map(dip => dip.line)),
+    strays: find_strays(triangle, spells, dips.map(dip => dip.line)),
     first_cohort: first_cohort(triangle),
   }
 }
@@ -163,12 +165,15 @@ fn edge_allowance(line: Line, triangle: Triangle) -> Int {
 }
 
 // Takes the strongest dip, sets its cells aside, and looks again.
-fn find_suspects(triangle: Triangle) -> List<Line> {
+fn find_suspects(triangle: Triangle, spells: Spells) -> List<Line> {
   lines = Axis.all.flat_map(axis => List.filled_by(triangle.weeks(), index => Line { axis, index }))
-  var suspects = List<Line>()
+
+  // An outage's weeks don't depend on each other, so they can all be taken at once.
+  var suspects = spells.outages.filter(line => is_dip(judge(triangle, spells, line, []), triangle))
   loop {
-    candidates =
-      lines.map(line => gather(triangle, line, suspects)).filter(dip => is_dip(dip, triangle))
+    candidates = lines
+      .map(line => judge(triangle, spells, line, suspects))
+      .filter(dip => is_dip(dip, triangle))
     strongest = candidates.max_by(candidate => candidate.strength()) else break
     suspects.push(strongest.line)
   }
@@ -177,41 +182,48 @@ fn find_suspects(triangle: Triangle) -> List<Line> {
 }
 
 // Keeps the suspects that are still dips without any of the others' cells.
-fn confirm(triangle: Triangle, suspects: [Line]) -> List<Evidence> {
-  claim are_judged_apart(result, triangle) and every dip in result { can_be_blamed(dip) }
+fn confirm(triangle: Triangle, spells: Spells, suspects: [Line]) -> List<Evidence> {
+  claim are_judged_apart(result, triangle, spells) and every dip in result { can_be_blamed(dip) }
 
   // One that's cleared gives its cells back, so the rest are then judged again.
-  var dips = gather_apart(triangle, suspects)
+  var dips = gather_apart(triangle, spells, suspects)
   while not dips.all(dip => is_dip(dip, triangle)) {
-    invariant are_judged_apart(dips, triangle)
+    invariant are_judged_apart(dips, triangle, spells)
 
-    dips = gather_apart(triangle, dips.filter(dip => is_dip(dip, triangle)).map(dip => dip.line))
+    dips =
+      gather_apart(triangle, spells, dips.filter(dip => is_dip(dip, triangle)).map(dip => dip.line))
   }
 
   if not dips.is_empty() { return dips }
 
   // Suspects can all clear each other, though one is a dip by itself. Then the strongest stands.
-  alone = suspects.map(line => gather(triangle, line, [])).filter(dip => is_dip(dip, triangle))
+  alone =
+    suspects.map(line => judge(triangle, spells, line, [])).filter(dip => is_dip(dip, triangle))
   strongest = alone.max_by(dip => dip.strength()) else return []
   [strongest]
 }
 
-fn gather_apart(triangle: Triangle, lines: [Line]) -> List<Evidence> {
-  claim are_judged_apart(result, triangle)
+fn judge(triangle: Triangle, spells: Spells, line: Line, blamed: [Line]) -> Evidence {
+  gather(triangle, line, blamed + spells.unusual_for(line))
+}
 
-  gathered = lines.map(line => gather(triangle, line, lines.filter(other => other != line)))
+fn gather_apart(triangle: Triangle, spells: Spells, lines: [Line]) -> List<Evidence> {
+  claim are_judged_apart(result, triangle, spells)
+
+  gathered = lines.map(line => judge(triangle, spells, line, lines.filter(other => other != line)))
   prove gathered.map(dip => dip.line) == lines
   gathered
 }
 
-spec fn are_judged_apart(dips: [Evidence], triangle: Triangle) -> Bool {
+pub spec fn are_judged_apart(dips: [Evidence], triangle: Triangle, spells: Spells) -> Bool {
   every dip in dips {
-    dip.is_whole(triangle, dips.map(other => other.line).filter(line => line != dip.line))
+    others = dips.map(other => other.line).filter(line => line != dip.line)
+    dip.is_whole(triangle, others + spells.unusual_for(dip.line))
   }
 }
 
-proof fn dips_share_no_cell(dips: [Evidence], triangle: Triangle) {
-  require are_judged_apart(dips, triangle)
+proof fn dips_share_no_cell(dips: [Evidence], triangle: Triangle, spells: Spells) {
+  require are_judged_apart(dips, triangle, spells)
   claim every dip in dips {
     every other in dips {
       other.line == dip.line or every reading in dip.readings {
@@ -221,28 +233,31 @@ proof fn dips_share_no_cell(dips: [Evidence], triangle: Triangle) {
   }
 }
 
-fn find_strays(triangle: Triangle, blamed: [Line]) -> List<Evidence> {
-  claim every stray in result { stray.line.axis == :week and stray.is_true(triangle, blamed) }
+fn find_strays(triangle: Triangle, spells: Spells, blamed: [Line]) -> List<Evidence> {
+  claim every stray in result {
+    stray.line.axis == :week and stray.is_true(triangle, blamed + spells.unusual_for(stray.line))
+  }
+
   claim every stray in result {
     every reading in stray.readings { 4 * reading.actual.returned <= 3 * reading.usual.returned }
   }
 
-  readings = triangle.spots().filter_map(spot => read_cell(triangle, spot, :week, blamed))
-  prove every reading in readings { reading.is_true(triangle, :week, blamed) }
-  by_week(readings.filter(reading => is_stray(reading, triangle)))
+  List
+    .filled_by(
+      triangle.weeks(),
+      index => strays_in(triangle, spells, Line { axis: :week, index }, blamed),
+    )
+    .filter(stray => not stray.readings.is_empty())
 }
 
-fn by_week(cells: [Reading]) -> List<Evidence> {
-  claim every week in result {
-    week.line.axis == :week and every reading in week.readings {
-      cells.has(reading) and reading.spot.cohort + reading.spot.age == week.line.index
-    }
+fn strays_in(triangle: Triangle, spells: Spells, line: Line, blamed: [Line]) -> Evidence {
+  claim result.line == line and result.is_true(triangle, blamed + spells.unusual_for(line))
+  claim every reading in result.readings {
+    4 * reading.actual.returned <= 3 * reading.usual.returned
   }
 
-  cells
-    .group_by(reading => reading.spot.week())
-    .map((index, readings) => Evidence { line: Line { axis: :week, index }, readings })
-    .sorted_by(stray => stray.line.index)
+  week = judge(triangle, spells, line, blamed)
+  Evidence { line, readings: week.readings.filter(reading => is_stray(reading, triangle)) }
 }
 
 fn is_stray(reading: Reading, triangle: Triangle) -> Bool {

@@ -44,10 +44,11 @@ test "a week needs most of its cohorts" {
 test "a suspect that's cleared gives its healthy cell back to the week that crosses it" {
   suspects = [cohort(1), week(8)]
   half = triangle_of(12, 300, spot => if spot.week() == 8 and spot.cohort >= 4 { 0 } else { 150 })
-  expect confirm(half, suspects) == []
+  expect confirm(half, Spells(half), suspects) == []
 
   most = triangle_of(12, 300, spot => if spot.week() == 8 and spot.cohort >= 3 { 0 } else { 150 })
-  expect confirm(most, suspects).map(dip => (dip.low_count(), dip.readings.size)) == [(5, 8)]
+  expect confirm(most, Spells(most), suspects).map(dip => (dip.low_count(), dip.readings.size))
+    == [(5, 8)]
 }
 
 test "three bad cohorts aren't taken for the weeks that they share" {

@@ -2,7 +2,7 @@
 import ./grid { Axis, Line, Spot, lies_on }
 import ./tally { Tally, pool }
 import ./triangle { Triangle }
-import ./usual { neighbor, side_of, usual_count }
+import ./usual { neighbor, side_of, usual_count, weeks_passed_over }
 
 // How many cohorts on each side a cell is compared with.
 const reach = 3
@@ -58,7 +58,7 @@ fn pool_side(triangle: Triangle, spot: Spot, axis: Axis, step: Int, ignored: [Li
   claim result.returned == side_of(triangle, spot, axis, step, ignored).returned
   claim result.people == side_of(triangle, spot, axis, step, ignored).people
 
-  nearby = neighbors(spot, axis, step)
+  nearby = neighbors(spot, axis, step, ignored)
   total = triangle.combined(nearby.filter(near => not near.is_on_any(ignored)))
   prove total.returned
     == nearby.sum(near => neighbor(triangle, near.cohort, near.age, ignored).returned)
@@ -68,9 +68,22 @@ fn pool_side(triangle: Triangle, spot: Spot, axis: Axis, step: Int, ignored: [Li
 }
 
 // For an age, that's the same cohort a week away. Otherwise it's nearby cohorts at the same age.
-fn neighbors(spot: Spot, axis: Axis, step: Int) -> List<Spot> {
+fn neighbors(spot: Spot, axis: Axis, step: Int, ignored: [Line]) -> List<Spot> {
   if axis == :age { return [Spot { ..spot, age: spot.age + step }] }
-  List.filled_by(reach, index => Spot { ..spot, cohort: spot.cohort + step * (index + 1) })
+  gap = gap_beside(spot.week(), step, ignored)
+  List.filled_by(reach, index => Spot { ..spot, cohort: spot.cohort + step * (gap + index + 1) })
+}
+
+// Ignored weeks in a row can take up a whole side. Then it begins beyond them.
+fn gap_beside(week: Int, step: Int, ignored: [Line]) -> Int {
+  claim result == weeks_passed_over(week, step, ignored)
+
+  var gap = 0
+  while gap < ignored.size and ignored.has(Line { axis: :week, index: week + step * (gap + 1) }) {
+    gap += 1
+  }
+
+  if gap < reach { 0 } else { gap }
 }
 
 // The cells of one line that could be compared with their neighbors.

@@ -29,3 +29,9 @@ test "an ignored line is neither read nor compared with" {
   expect usual_at(1, 2, :week, ignored) is none
   expect usual_at(4, 2, :week, ignored) == 73
 }
+
+test "a side reaches past ignored weeks only if they take up all of it" {
+  weeks = [4, 5, 6].map(index => Line { axis: :week, index })
+  expect usual_at(6, 1, :week, weeks[1..]) == 79  // That's cohort 3 alone.
+  expect usual_at(6, 1, :week, weeks) == 59       // Cohorts 0 to 2 have 49, 59 and 69.
+}

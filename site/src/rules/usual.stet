@@ -36,13 +36,23 @@ pub spec fn side_of(
     return neighbor(triangle, spot.cohort, spot.age + step, ignored)
   }
 
-  first = neighbor(triangle, spot.cohort + step, spot.age, ignored)
-  second = neighbor(triangle, spot.cohort + 2 * step, spot.age, ignored)
-  third = neighbor(triangle, spot.cohort + 3 * step, spot.age, ignored)
+  start = spot.cohort + step * weeks_passed_over(spot.cohort + spot.age, step, ignored)
+  first = neighbor(triangle, start + step, spot.age, ignored)
+  second = neighbor(triangle, start + 2 * step, spot.age, ignored)
+  third = neighbor(triangle, start + 3 * step, spot.age, ignored)
   Side {
     returned: first.returned + second.returned + third.returned,
     people: first.people + second.people + third.people,
   }
+}
+
+// A side passes over three or more ignored weeks in a row, if they're right beside the cell's own.
+pub spec fn weeks_passed_over(week: Int, step: Int, ignored: [Line]) -> Int {
+  in_a_row = range_list(0, ignored.size).find_where(between => not any line in ignored {
+    line.axis == :week and line.index == week + step * (between + 1)
+  }) else ignored.size
+
+  if in_a_row >= 3 { in_a_row } else { 0 }
 }
 
 // A cell adds nothing if it hasn't finished, or is on an ignored line.

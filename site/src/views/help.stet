@@ -52,6 +52,11 @@ view Method() {
     "still be that short without any two of its cohorts. A cell where two dips cross counts for "
     "neither, so a dip's own rate can differ from its whole line's."
   </p>
+  <p>
+    "A sharp fall in the same cohorts begins an outage, whose weeks are set against those before "
+    "and after it. It's over in the first week when returns clearly rise, or are back within a "
+    "tenth of what they were, allowing for age. So a fall for good is blamed week after week."
+  </p>
   <h3>"Cohorts that are too small"</h3>
   <p>
     "A cohort is too small to compare if it has fewer than {enough_people} people, and under a tenth "

@@ -1,0 +1,92 @@
+// How the same cohorts did in two calendar weeks. A dip's evidence sets cohorts against each other,
+// so it can't say whether any of them changed.
+import ./grid { Spot }
+import ./tally { Tally, pool }
+import ./triangle { Triangle }
+
+// How many earlier cohorts show what age does to a rate.
+const guides = 3
+
+// How far apart two rates are when they clearly differ.
+pub const clear_percent = 15
+const clear_errors = 3.0
+
+// The same people's returns in one week, and in an earlier one.
+pub data Change { now: Tally, before: Tally }
+
+pub fn Change.is_down(self) -> Bool { 10 * @now.returned < 9 * @before.returned }
+
+pub fn Change.is_up(self) -> Bool { @reversed().is_down() }
+
+pub fn Change.is_clearly_down(self, percent: Int = clear_percent) -> Bool {
+  100 * @now.returned <= (100 - percent) * @before.returned
+    and @before.errors_above(@now) >= clear_errors
+}
+
+pub fn Change.is_clearly_up(self) -> Bool { @reversed().is_clearly_down() }
+
+fn Change.reversed(self) -> Change { Change { now: @before, before: @now } }
+
+pub fn total(changes: [Change]) -> Change {
+  Change {
+    now: pool(changes.map(change => change.now)),
+    before: pool(changes.map(change => change.before)),
+  }
+}
+
+// There's one for each cohort that has a rate in both weeks.
+pub fn changes(triangle: Triangle, week: Int, since: Int) -> List<Change> {
+  List
+    .filled_by(since, cohort => cohort)
+    .filter_map(cohort => change_of(triangle, cohort, week, since))
+}
+
+fn change_of(triangle: Triangle, cohort: Int, week: Int, since: Int) -> Change? {
+  now = try triangle.at(Spot { cohort, age: week - cohort })
+  before = try triangle.at(Spot { cohort, age: since - cohort })
+  if now.people == 0 { return none }
+  Change { now, before }
+}
+
+// Rates fall with age anyway. So here each cohort's earlier count is cut by as much as the cohorts
+// before it lost between the same ages, in `ordinary` weeks. One with none to go by is left out.
+pub fn aged_changes(triangle: Triangle, week: Int, since: Int, ordinary: [Int]) -> List<Change> {
+  List
+    .filled_by(since, cohort => cohort)
+    .filter_map(cohort => aged_change_of(triangle, cohort, week, since, ordinary))
+}
+
+fn aged_change_of(
+  triangle: Triangle,
+  cohort: Int,
+  week: Int,
+  since: Int,
+  ordinary: [Int],
+) -> Change? {
+  change = try change_of(triangle, cohort, week, since)
+  aging = try aging_before(triangle, cohort, week, since, ordinary)
+  if aging.now.returned >= aging.before.returned { return change }
+  kept = Tally { returned: aging.now.returned, people: aging.before.returned }
+  before = Tally { ..change.before, returned: kept.scaled_to(change.before.returned).returned }
+  Change { now: change.now, before }
+}
+
+fn aging_before(
+  triangle: Triangle,
+  cohort: Int,
+  week: Int,
+  since: Int,
+  ordinary: [Int],
+) -> Change? {
+  var found = List<Change>()
+  for gap in 1..=cohort {
+    if found.size == guides { break }
+    if not ordinary.has(week - gap) or not ordinary.has(since - gap) { continue }
+    if change_of(triangle, cohort - gap, week - gap, since - gap) is some(change) {
+      found.push(change)
+    }
+  }
+
+  if found.is_empty() { return none }
+  total(found)
+}

@@ -1,0 +1,35 @@
+import ./fixtures { triangle_of }
+
+// Every cohort of 1,000 has the same percent in a calendar week. These begin with week 1.
+fn spells_of(percents: [Int]) -> Spells {
+  by_week = [0] + percents + [0]  // The first week has no rates, and the last hasn't finished.
+  Spells(triangle_of(percents.size + 1, 1000, spot => 10 * by_week[spot.week()]))
+}
+
+fn outage_weeks(percents: [Int]) -> List<Int> {
+  spells_of(percents).outages.map(line => line.index)
+}
+
+test outage_weeks {
+  []                                 => []
+  [40, 40, 40, 40, 10, 40]           => []
+  [40, 40, 40, 40, 10, 10, 40, 0, 0] => [5, 6, 8, 9]
+
+  // It begins with a fall of 15%, or of 35% after fewer than four ordinary weeks.
+  [40, 40, 40, 40, 34, 34]           => [5, 6]
+  [40, 40, 40, 40, 35, 35]           => []
+  [40, 40, 40, 26, 26]               => [4, 5]
+  [40, 40, 40, 27, 27]               => []
+
+  // It's over once returns are within a tenth of what they were, or clearly rise.
+  [40, 40, 40, 40, 33, 35, 36, 36]   => [5, 6]
+  [40, 40, 40, 40, 10, 10, 30, 40]   => [5, 6]
+
+  // If they're still well down after a rise, another begins.
+  [40, 40, 40, 40, 10, 10, 25, 25]   => [5, 6, 7, 8]
+
+  // One that begins in the third week has to end, and none begins just after a rise.
+  [40, 40, 10, 10, 10, 40]           => [3, 4, 5]
+  [40, 40, 10, 10, 10, 10]           => []
+  [40, 20, 40, 20, 20, 20]           => []
+}
