@@ -37,6 +37,26 @@ test "so is every week of an outage that's still going on" {
   expect_answer(tab, "No clear change", "40.0%", "40.0%")
 }
 
+test "the ordinary weeks after a good one aren't dips" {
+  tab = tab_with(weekly_log(10, _ => 100, (_, week) => if week == 6 { 60.0 } else { 30.0 }))
+  expect dips(tab) == ["None found"]
+  expect_answer(tab, "No clear change", "30.0%", "40.0%")
+}
+
+test "a bad week after a good one is still blamed" {
+  percents = [30.0, 30.0, 30.0, 30.0, 30.0, 30.0, 60.0, 30.0, 30.0, 10.0]
+  tab = tab_with(weekly_log(10, _ => 100, (_, week) => percents[week]))
+  expect dips(tab) == ["Week of Mar 9"]
+  expect tab.has_text(css(".finding.axis-week"), "10.0% returned, against 30.0%")
+}
+
+test "the latest week isn't blamed because each cohort is worse than the one before" {
+  set_time_limit(120s)
+  tab = tab_with(weekly_log(14, _ => 1000, (cohort, _) => 60.0 * 0.9.pow(F64(cohort))))
+  expect dips(tab) == ["None found"]
+  expect_answer(tab, "No, they leave sooner", "29.1%", "49.2%")
+}
+
 // Some testers join a week before the launch, whose first two cohorts are bad.
 fn launch_after(testers: Int, percent: F64) -> Text {
   weekly_log(
