@@ -93,6 +93,15 @@ pub fn diagnose(counts: Triangle) -> Findings {
   }
 }
 
+// If no cohort's rate ever changes, no calendar week is blamed.
+pub proof fn steady_cohorts_blame_no_week(counts: Triangle) {
+  require every cohort in 0..counts.days / 7 {
+    every age in 1..counts.days / 7 - cohort { counts.cell(cohort, age) == counts.cell(cohort, 1) }
+  }
+
+  claim every dip in diagnose(counts).dips { dip.line.axis != :week }
+}
+
 pub spec fn low_cells(dip: Evidence) -> Int {
   dip.readings.count(reading => 10 * reading.actual.returned < 9 * reading.usual.returned)
 }

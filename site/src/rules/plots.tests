@@ -40,3 +40,51 @@ test "an outage of any length is blamed whole, and is never a change in the user
     expect Trend(triangle, age, findings).answer() is :no_clear_change | :too_early
   }
 }
+
+test "good weeks are never a dip, and don't hide one" (
+  weeks: Weeks,
+  curve: Curve,
+  start: Pick,
+  length: Pick,
+  boost: Pick,
+  bad: Pick,
+) {
+  set_time_limit(120s)
+  first = 2 + start % (weeks - 2)
+  end = first + 1 + length % 3
+  percent = 150 + boost / 2
+  expect_only_weeks(
+    diagnose(plotted(weeks, curve, index => if first <= index < end { percent } else { 100 })),
+    0,
+    0,
+  )
+
+  bad_week = 5 + bad % (weeks - 5)
+  triangle = plotted(weeks, curve, index => {
+    if index == bad_week { 40 } else if first <= index < end { percent } else { 100 }
+  })
+
+  expect_only_weeks(diagnose(triangle), bad_week, bad_week + 1)
+}
+
+test "a mailing every few weeks doesn't make dips of the weeks between" {
+  (curve, period) = (each(Curve.all), each(3, 4, 5))
+  offset = each(0..period)
+  triangle = plotted(20, curve, index => if index % period == offset { 180 } else { 100 })
+  expect_only_weeks(diagnose(triangle), 0, 0)
+}
+
+test "a steady fall from cohort to cohort is never a dip, and doesn't hide one" (
+  weeks: Weeks,
+  curve: Curve,
+  fall: Pick,
+  bad: Pick,
+) {
+  set_time_limit(120s)
+  drift = 1.0 - F64(fall) / 600.0
+  expect_only_weeks(diagnose(plotted(weeks, curve, _ => 100, drift: drift)), 0, 0)
+
+  bad_week = 5 + bad % (weeks - 5)
+  triangle = plotted(weeks, curve, index => if index == bad_week { 30 } else { 100 }, drift: drift)
+  expect_only_weeks(diagnose(triangle), bad_week, bad_week + 1)
+}
