@@ -35,9 +35,15 @@ These must always hold:
 
 A dip's card sets cohorts against each other at the same age. To learn whether anyone changed, the page also follows the same cohorts from week to week, against the last ordinary week. It allows for age by cutting each cohort's earlier count by as much as the three cohorts before it lost between the same ages, in ordinary weeks. A clear rise or fall is one of 15% and three standard errors.
 
+- **A week is blamed only if its cohorts fell,** by over a tenth in all, and in several of them or most.
+- **Good weeks** begin with a clear rise, in which at least half of the cohorts are up on the week before, and last while returns are over a tenth up. They aren't used as another week's neighbors, so the weeks round them aren't dips. They stay in the answer. If they last over three weeks and outnumber the ordinary weeks before them, they're a rise for good, and are ordinary.
 - **An outage begins** with a clear fall, in several cohorts or most. Each of its weeks is set against the weeks before and after the outage, however long it is, and has its own card.
 - **It's over** in the first week when returns clearly rise from the week before, or are back within a tenth of the last ordinary week's. If they're still clearly down after a rise, another begins.
 - **The limit of that rule** is that a log can't tell an outage from a change for good. If all cohorts fall together and never come back, every week since is blamed and left out of the answer, however many there are.
+
+This must always hold:
+
+- If no cohort's rate ever changes, no calendar week is blamed.
 
 ## Cohorts that are too small
 
@@ -177,7 +183,9 @@ Nothing about what's drawn is proved, nor that the page hands your choices to th
 - A blamed first cohort's card sets it against "later cohorts", and says that this may be the start of a rise. A blamed week's sets it against "nearby cohorts at the same ages".
 - A calendar week also has to be 15% and 1.5 standard errors short without any two of its cohorts.
 - A line that's suspected and then cleared gives its cells back, and the rest are judged again. If that clears them all, the strongest that's a dip by itself is blamed.
-- After fewer than four ordinary weeks, an outage has to begin with a fall of 35%, since only a cohort or two show what age does. One that begins in the third week that has rates also has to end. None begins earlier, or just after an ordinary week that rose by over a tenth. Once an outage is too long for any cohort to show what age does, returns are compared as they are.
+- Until there are six ordinary weeks, and for two weeks after an unusual one, few cohorts show what age does. An outage of over three weeks that begins then needs a fall of 35%. One that begins in the third week that has rates also has to end. None begins earlier, or just after an ordinary week that rose by over a tenth.
+- Where no cohort shows what age does, an outage goes on while returns are over a tenth down as they stand, and good weeks go on until a clear fall. A rise that only makes up for a fall in the week before isn't a good week.
+- If a week is below its neighbors only because its cohorts always are, a cell of it is reported as not attributed only if it's also a quarter below its own week before.
 - So a dip has to stand out from its neighbors. A lasting drop at some age isn't called one, week 1 can't be blamed as an age, and within one plan or kind of first week a dip is often missed.
 - Newer users "stay longer" when the newer half of the cohorts is three standard errors above the older half at one age, and "leave sooner" when it's as far below. Blamed cohorts, blamed weeks and unattributed dips are left out of that comparison.
 - One cohort may not decide a Yes or a No. Each cohort of the two halves is left out in turn, with the others staying in their own halves. Unless the gap is still three standard errors in the same direction every time, the answer is "Perhaps".

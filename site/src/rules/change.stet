@@ -8,7 +8,7 @@ import ./triangle { Triangle }
 const guides = 3
 
 // How far apart two rates are when they clearly differ.
-pub const clear_percent = 15
+const clear_percent = 15
 const clear_errors = 3.0
 
 // The same people's returns in one week, and in an earlier one.

@@ -1,8 +1,9 @@
 // Decides whether each dip follows a cohort, an age or a calendar week.
+import ./change { Change }
 import ./evidence { Evidence, Reading, are_different_cohorts, gather }
-import ./grid { Axis, Line, lies_on, lies_on_any }
+import ./grid { Axis, Line, Spot, lies_on, lies_on_any }
 import ./small_cohorts { comparable, first_cohort, is_too_small }
-import ./spells { Spells }
+import ./spells { Spells, has_a_lower_rate }
 import ./triangle { Triangle }
 
 // The fewest low cells that a line needs. On a diagonal, each is a different cohort.
@@ -47,6 +48,11 @@ pub fn diagnose(counts: Triangle) -> Findings {
   // No two cohorts account for a blamed week: whichever are left out, the others are 15% short.
   claim every dip in result.dips {
     if dip.line.axis == :week { outlasts_any_two_cohorts(dip) }
+  }
+
+  // In a blamed week, some cohort's own rate is lower than it was.
+  claim every dip in result.dips {
+    if dip.line.axis == :week { has_a_lower_rate(compared, dip.line.index) }
   }
 
   // Nothing is blamed on made-up counts, a week that hasn't finished or a cohort that's too small.
@@ -126,12 +132,24 @@ pub spec fn outlasts_any_two_cohorts(dip: Evidence) -> Bool {
   }
 }
 
-spec fn can_be_blamed(dip: Evidence) -> Bool {
-  is_wide_and_deep(dip) and (dip.line.axis != :week or outlasts_any_two_cohorts(dip))
+spec fn can_be_blamed(dip: Evidence, spells: Spells) -> Bool {
+  is_wide_and_deep(dip)
+    and (dip.line.axis != :week or (outlasts_any_two_cohorts(dip) and spells.falls.has(dip.line)))
 }
 
-fn is_dip(evidence: Evidence, triangle: Triangle) -> Bool {
-  claim if result { can_be_blamed(evidence) }
+fn is_dip(evidence: Evidence, triangle: Triangle, spells: Spells) -> Bool {
+  claim if result { can_be_blamed(evidence, spells) }
+
+  // A week can be below its neighbors only because they had a good week, or are better cohorts.
+  (evidence.line.axis != :week or spells.falls.has(evidence.line))
+    and stands_out(evidence, triangle)
+}
+
+fn stands_out(evidence: Evidence, triangle: Triangle) -> Bool {
+  claim if result {
+    is_wide_and_deep(evidence)
+      and (evidence.line.axis != :week or outlasts_any_two_cohorts(evidence))
+  }
 
   low = evidence.low_count()
   is_widespread = low >= several and 2 * low > evidence.readings.size
@@ -178,11 +196,12 @@ fn find_suspects(triangle: Triangle, spells: Spells) -> List<Line> {
   lines = Axis.all.flat_map(axis => List.filled_by(triangle.weeks(), index => Line { axis, index }))
 
   // An outage's weeks don't depend on each other, so they can all be taken at once.
-  var suspects = spells.outages.filter(line => is_dip(judge(triangle, spells, line, []), triangle))
+  var suspects =
+    spells.outages.filter(line => is_dip(judge(triangle, spells, line, []), triangle, spells))
   loop {
     candidates = lines
       .map(line => judge(triangle, spells, line, suspects))
-      .filter(dip => is_dip(dip, triangle))
+      .filter(dip => is_dip(dip, triangle, spells))
     strongest = candidates.max_by(candidate => candidate.strength()) else break
     suspects.push(strongest.line)
   }
@@ -192,22 +211,27 @@ fn find_suspects(triangle: Triangle, spells: Spells) -> List<Line> {
 
 // Keeps the suspects that are still dips without any of the others' cells.
 fn confirm(triangle: Triangle, spells: Spells, suspects: [Line]) -> List<Evidence> {
-  claim are_judged_apart(result, triangle, spells) and every dip in result { can_be_blamed(dip) }
+  claim are_judged_apart(result, triangle, spells)
+    and every dip in result { can_be_blamed(dip, spells) }
 
   // One that's cleared gives its cells back, so the rest are then judged again.
   var dips = gather_apart(triangle, spells, suspects)
-  while not dips.all(dip => is_dip(dip, triangle)) {
+  while not dips.all(dip => is_dip(dip, triangle, spells)) {
     invariant are_judged_apart(dips, triangle, spells)
 
-    dips =
-      gather_apart(triangle, spells, dips.filter(dip => is_dip(dip, triangle)).map(dip => dip.line))
+    dips = gather_apart(
+      triangle,
+      spells,
+      dips.filter(dip => is_dip(dip, triangle, spells)).map(dip => dip.line),
+    )
   }
 
   if not dips.is_empty() { return dips }
 
   // Suspects can all clear each other, though one is a dip by itself. Then the strongest stands.
-  alone =
-    suspects.map(line => judge(triangle, spells, line, [])).filter(dip => is_dip(dip, triangle))
+  alone = suspects
+    .map(line => judge(triangle, spells, line, []))
+    .filter(dip => is_dip(dip, triangle, spells))
   strongest = alone.max_by(dip => dip.strength()) else return []
   [strongest]
 }
@@ -266,7 +290,16 @@ fn strays_in(triangle: Triangle, spells: Spells, line: Line, blamed: [Line]) -> 
   }
 
   week = judge(triangle, spells, line, blamed)
-  Evidence { line, readings: week.readings.filter(reading => is_stray(reading, triangle)) }
+  readings = week.readings.filter(reading => is_stray(reading, triangle))
+  if spells.falls.has(line) or not stands_out(week, triangle) { return Evidence { line, readings } }
+
+  // The week is only low because its cohorts always are, so a cell needs a fall of its own.
+  Evidence { line, readings: readings.filter(reading => has_slumped(reading, triangle)) }
+}
+
+fn has_slumped(reading: Reading, triangle: Triangle) -> Bool {
+  before = triangle.at(Spot { ..reading.spot, age: reading.spot.age - 1 }) else return false
+  Change { now: reading.actual, before }.is_clearly_down(percent: cell_depth)
 }
 
 fn is_stray(reading: Reading, triangle: Triangle) -> Bool {

@@ -210,3 +210,18 @@ test "two cohorts don't get a week blamed when each of the others is just one pe
     expect diagnose(Triangle(cohorts, :opened, 56)).dips == []
   }
 }
+
+test "where each cohort is far worse than the last, one that collapses is a stray, and no more" {
+  triangle = triangle_of(12, 1000, spot => {
+    if spot == Spot { cohort: 1, age: 10 } {
+      0
+    } else {
+      900 * 4.pow(spot.cohort) / 5.pow(spot.cohort)
+    }
+  })
+
+  findings = diagnose(triangle)
+  expect findings.dips == []
+  expect findings.strays.flat_map(stray => stray.readings.map(reading => reading.spot))
+    == [Spot { cohort: 1, age: 10 }]
+}

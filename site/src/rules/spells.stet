@@ -1,29 +1,61 @@
 // Follows the same cohorts from week to week, to find the calendar weeks that weren't ordinary.
-import ./change { Change, aged_changes, changes, clear_percent, total }
+import ./change { Change, aged_changes, changes, total }
 import ./dips { several }
 import ./grid { Line }
 import ./small_cohorts { first_cohort }
 import ./triangle { Triangle }
 
-// With fewer ordinary weeks than this, only a cohort or two show what age does to a rate. So an
-// outage has to begin with a deeper fall.
-const settled_weeks = 4
-const early_percent = 35
+// Until there are this many ordinary weeks, and just after an unusual one, few cohorts show what
+// age does to a rate. So an outage then has to be brief, or begin with a deep fall.
+const settled_weeks = 6
+const deep_percent = 35
+
+// A spell of up to this many weeks is believed however few ordinary ones came before it.
+const brief_weeks = 3
 
 pub data Spells {
+  // The weeks in which the cohorts fell below their own ordinary rates.
+  falls: List<Line> = [],
   // The weeks of each outage that lasted two or more.
   outages: List<Line> = [],
+  good: List<Line> = [],
+}
+
+// Some cohort has fewer returns in this week than it had in an earlier one.
+pub spec fn has_a_lower_rate(triangle: Triangle, week: Int) -> Bool {
+  any cohort in 0..week {
+    any age in 1..week - cohort {
+      triangle.cell(cohort, week - cohort) is some(now)
+        and triangle.cell(cohort, age) is some(before)
+        and now.returned < before.returned
+    }
+  }
 }
 
 pub fn Spells.new(triangle: Triangle) -> Spells {
+  claim every line in result.falls { has_a_lower_rate(triangle, line.index) }
+
   var spells = Spells {}
   launch = first_cohort(triangle) else return spells
   var ordinary: List<Int> = [launch + 1], week = launch + 2
   while week < triangle.weeks() {
     outage = outage_from(triangle, week, ordinary)
-    if outage.is_empty() { ordinary.push(week) }
-    if outage.size > 1 { spells.outages += outage }
-    week += max(outage.size, 1)
+    good = good_spell_from(triangle, week, ordinary)
+    if not outage.is_empty() {
+      spells.falls += outage
+      if outage.size > 1 { spells.outages += outage }
+      week += outage.size
+    } else if not good.is_empty() {
+      spells.good += good
+      week += good.size
+    } else {
+      if has_fallen(triangle, week, ordinary) {
+        spells.falls.push(Line { axis: :week, index: week })
+      }
+
+      ordinary.push(week)
+      week += 1
+    }
   }
 
   spells
@@ -32,7 +64,8 @@ pub fn Spells.new(triangle: Triangle) -> Spells {
 // The other weeks that can't say what's usual when this line is judged.
 pub fn Spells.unusual_for(self, line: Line) -> List<Line> {
   if line.axis != :week { return [] }
-  @outages.filter(other => other != line)
+  unusual = if @good.has(line) { @outages } else { @outages + @good }
+  unusual.filter(other => other != line)
 }
 
 // This is empty unless an outage begins in the week `first`.
@@ -42,18 +75,65 @@ fn outage_from(triangle: Triangle, first: Int, ordinary: [Int]) -> List<Line> {
   if total(changes(triangle, last, earlier)).is_up() { return [] }
 
   fall = aged_changes(triangle, first, last, ordinary)
-  depth = if ordinary.size < settled_weeks { early_percent } else { clear_percent }
-  if not is_fall(fall) or not total(fall).is_clearly_down(percent: depth) { return [] }
+  if not is_fall(fall) or not total(fall).is_clearly_down() { return [] }
 
   var outage: List<Line> = [Line { axis: :week, index: first }]
   for week in first + 1..triangle.weeks() {
-    has_risen = total(changes(triangle, week, week - 1)).is_clearly_up()
-    if has_risen or not is_fall(best_changes(triangle, week, last, ordinary)) { return outage }
+    if has_risen(triangle, week) or not is_fall(best_changes(triangle, week, last, ordinary)) {
+      break
+    }
+
     outage.push(Line { axis: :week, index: week })
   }
 
   // One that never ends needs enough weeks before it to be judged by.
-  if ordinary.size < several { [] } else { outage }
+  if first + outage.size == triangle.weeks() and ordinary.size < several { return [] }
+
+  is_settled = ordinary.size >= settled_weeks and last == earlier + 1
+  is_deep = total(fall).is_clearly_down(percent: deep_percent)
+  if outage.size <= brief_weeks or is_settled or is_deep { outage } else { [] }
+}
+
+// This is empty unless some good weeks begin with the week `first`.
+fn good_spell_from(triangle: Triangle, first: Int, ordinary: [Int]) -> List<Line> {
+  last = ordinary[ordinary.size - 1]
+  step = changes(triangle, first, first - 1)
+  is_a_rise = 2 * step.count(change => change.now.returned > change.before.returned) >= step.size
+    and total(best_changes(triangle, first, last, ordinary)).is_clearly_up()
+  if not is_a_rise or is_end_of_dip(triangle, first, ordinary) { return [] }
+
+  var spell: List<Line> = [Line { axis: :week, index: first }]
+  for week in first + 1..triangle.weeks() {
+    aged = aged_changes(triangle, week, last, ordinary)
+    has_dropped_back = total(changes(triangle, week, week - 1)).is_clearly_down()
+      and not total(changes(triangle, week, last)).is_up()
+    if has_dropped_back or (not aged.is_empty() and not total(aged).is_up()) { break }
+    spell.push(Line { axis: :week, index: week })
+  }
+
+  // Good weeks that outnumber the ordinary ones are a rise for good.
+  if spell.size > max(brief_weeks, ordinary.size) { [] } else { spell }
+}
+
+// Whether a rise only makes up for a fall in the last ordinary week.
+fn is_end_of_dip(triangle: Triangle, week: Int, ordinary: [Int]) -> Bool {
+  [.., earlier, last] = ordinary else return false
+  has_dipped = is_fall(aged_changes(triangle, last, earlier, ordinary))
+    or total(changes(triangle, last, earlier)).is_clearly_down(percent: deep_percent)
+  has_dipped and not total(changes(triangle, week, earlier)).is_up()
+}
+
+fn has_risen(triangle: Triangle, week: Int) -> Bool {
+  total(changes(triangle, week, week - 1)).is_clearly_up()
+}
+
+fn has_fallen(triangle: Triangle, week: Int, ordinary: [Int]) -> Bool {
+  last = ordinary[ordinary.size - 1]
+  aged = aged_changes(triangle, week, last, ordinary)
+  if not aged.is_empty() { return is_fall(aged) }
+
+  // After a long outage, age alone may leave a week below the last ordinary one.
+  is_fall(changes(triangle, week, last)) and not has_risen(triangle, week)
 }
 
 // They're down in all, and so are several of the cohorts, or most of them.

@@ -11,25 +11,63 @@ fn outage_weeks(percents: [Int]) -> List<Int> {
 }
 
 test outage_weeks {
-  []                                 => []
-  [40, 40, 40, 40, 10, 40]           => []
-  [40, 40, 40, 40, 10, 10, 40, 0, 0] => [5, 6, 8, 9]
+  []                                       => []
+  [40, 40, 40, 40, 10, 40]                 => []
+  [40, 40, 40, 40, 10, 10, 40, 0, 0]       => [5, 6, 8, 9]
 
-  // It begins with a fall of 15%, or of 35% after fewer than four ordinary weeks.
-  [40, 40, 40, 40, 34, 34]           => [5, 6]
-  [40, 40, 40, 40, 35, 35]           => []
-  [40, 40, 40, 26, 26]               => [4, 5]
-  [40, 40, 40, 27, 27]               => []
+  // It begins with a fall of 15%.
+  [40, 40, 40, 40, 34, 34]                 => [5, 6]
+  [40, 40, 40, 40, 35, 35]                 => []
+
+  // To last over three weeks it needs a fall of 35%, or else six ordinary weeks with two just
+  // before.
+  [40, 40, 40, 26, 26, 26, 26]             => [4, 5, 6, 7]
+  [40, 40, 40, 40, 40, 27, 27, 27, 27]     => []
+  [40, 40, 40, 40, 40, 40, 34, 34, 34, 34] => [7, 8, 9, 10]
+  [40, 40, 40, 40, 40, 40, 80, 40, 27, 27, 27, 27] => []
 
   // It's over once returns are within a tenth of what they were, or clearly rise.
-  [40, 40, 40, 40, 33, 35, 36, 36]   => [5, 6]
-  [40, 40, 40, 40, 10, 10, 30, 40]   => [5, 6]
+  [40, 40, 40, 40, 33, 35, 36, 36]         => [5, 6]
+  [40, 40, 40, 40, 10, 10, 30, 40]         => [5, 6]
 
   // If they're still well down after a rise, another begins.
-  [40, 40, 40, 40, 10, 10, 25, 25]   => [5, 6, 7, 8]
+  [40, 40, 40, 40, 10, 10, 25, 25]         => [5, 6, 7, 8]
 
   // One that begins in the third week has to end, and none begins just after a rise.
-  [40, 40, 10, 10, 10, 40]           => [3, 4, 5]
-  [40, 40, 10, 10, 10, 10]           => []
-  [40, 20, 40, 20, 20, 20]           => []
+  [40, 40, 10, 10, 10, 40]                 => [3, 4, 5]
+  [40, 40, 10, 10, 10, 10]                 => []
+  [40, 20, 40, 20, 20, 20]                 => []
+}
+
+fn good_weeks(percents: [Int]) -> List<Int> { spells_of(percents).good.map(line => line.index) }
+
+test good_weeks {
+  [34, 34, 34, 40, 34]                 => [4]
+  [35, 35, 35, 40, 35]                 => []
+  [30, 30, 30, 60, 45, 33]             => [4, 5]
+
+  // The end of a dip isn't a good week, even if the dip came too early to be an outage.
+  [40, 40, 40, 10, 10, 40, 40]         => []
+  [40, 10, 40, 40]                     => []
+
+  // Nor is a rise for good, which has more than three weeks, and more than came before it.
+  [30, 60, 60, 60]                     => [2, 3, 4]
+  [30, 60, 60, 60, 60]                 => []
+  [30, 30, 30, 30, 60, 60, 60, 60]     => [5, 6, 7, 8]
+  [30, 30, 30, 30, 60, 60, 60, 60, 60] => []
+}
+
+fn fallen_weeks(percents: [Int]) -> List<Int> { spells_of(percents).falls.map(line => line.index) }
+
+test fallen_weeks {
+  [40, 40, 40, 40, 36, 40]             => []
+  [40, 40, 40, 40, 35, 40]             => [5]
+  [40, 40, 40, 80, 40, 40]             => []
+  [40, 40, 40, 40, 40, 10, 10, 30, 40] => [6, 7, 8]
+}
+
+test "two cohorts that come back from a bad week don't make a good one" {
+  triangle =
+    triangle_of(12, 1000, spot => if spot.week() == 8 and spot.cohort is 3 | 4 { 0 } else { 400 })
+  expect Spells(triangle) == Spells {}
 }

@@ -53,6 +53,10 @@ view Method() {
     "neither, so a dip's own rate can differ from its whole line's."
   </p>
   <p>
+    "A week is blamed only if its cohorts fell below their own ordinary rates, allowing for age. "
+    "Unusually good weeks aren't used as its neighbors."
+  </p>
+  <p>
     "A sharp fall in the same cohorts begins an outage, whose weeks are set against those before "
     "and after it. It's over in the first week when returns clearly rise, or are back within a "
     "tenth of what they were, allowing for age. So a fall for good is blamed week after week."

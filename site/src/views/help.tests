@@ -5,6 +5,7 @@ test "the help gives the rule for dips, and lists the shortcuts" with test_tabs 
   tab.click("How it works")
   expect tab.has_text(css("dialog"), "at least 3 of its cells") and tab.is_visible("Select by age")
   expect tab.has_text(css("dialog"), "It's over in the first week when returns clearly rise")
+  expect tab.has_text(css("dialog"), "only if its cohorts fell below their own ordinary rates")
   tab.click("Close")
   expect tab.count(css("dialog")) == 0
 }
