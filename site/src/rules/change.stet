@@ -36,12 +36,18 @@ pub fn total(changes: [Change]) -> Change {
 
 // There's one for each cohort that has a rate in both weeks.
 pub fn changes(triangle: Triangle, week: Int, since: Int) -> List<Change> {
+  claim if since < week {
+    every change in result { is_true_to(change, triangle, week) }
+  }
+
   List
     .filled_by(since, cohort => cohort)
     .filter_map(cohort => change_of(triangle, cohort, week, since))
 }
 
 fn change_of(triangle: Triangle, cohort: Int, week: Int, since: Int) -> Change? {
+  claim if result is some(change) and since < week { is_true_to(change, triangle, week) }
+
   now = try triangle.at(Spot { cohort, age: week - cohort })
   before = try triangle.at(Spot { cohort, age: since - cohort })
   if now.people == 0 { return none }
@@ -51,6 +57,10 @@ fn change_of(triangle: Triangle, cohort: Int, week: Int, since: Int) -> Change? 
 // Rates fall with age anyway. So here each cohort's earlier count is cut by as much as the cohorts
 // before it lost between the same ages, in `ordinary` weeks. One with none to go by is left out.
 pub fn aged_changes(triangle: Triangle, week: Int, since: Int, ordinary: [Int]) -> List<Change> {
+  claim if since < week {
+    every change in result { is_true_to(change, triangle, week) }
+  }
+
   List
     .filled_by(since, cohort => cohort)
     .filter_map(cohort => aged_change_of(triangle, cohort, week, since, ordinary))
@@ -63,6 +73,8 @@ fn aged_change_of(
   since: Int,
   ordinary: [Int],
 ) -> Change? {
+  claim if result is some(change) and since < week { is_true_to(change, triangle, week) }
+
   change = try change_of(triangle, cohort, week, since)
   aging = try aging_before(triangle, cohort, week, since, ordinary)
   if aging.now.returned >= aging.before.returned { return change }
@@ -89,4 +101,20 @@ fn aging_before(
 
   if found.is_empty() { return none }
   total(found)
+}
+
+// Some cohort has fewer returns in this week than it had in an earlier one.
+pub spec fn has_a_lower_rate(triangle: Triangle, week: Int) -> Bool {
+  any cohort in 0..week {
+    any age in 1..week - cohort {
+      triangle.cell(cohort, week - cohort) is some(now)
+        and triangle.cell(cohort, age) is some(before)
+        and now.returned < before.returned
+    }
+  }
+}
+
+// It shows a fall only if there was one.
+pub spec fn is_true_to(change: Change, triangle: Triangle, week: Int) -> Bool {
+  change.now.returned >= change.before.returned or has_a_lower_rate(triangle, week)
 }

@@ -1,9 +1,9 @@
 // Decides whether each dip follows a cohort, an age or a calendar week.
-import ./change { Change }
+import ./change { Change, has_a_lower_rate }
 import ./evidence { Evidence, Reading, are_different_cohorts, gather }
 import ./grid { Axis, Line, Spot, lies_on, lies_on_any }
 import ./small_cohorts { comparable, first_cohort, is_too_small }
-import ./spells { Spells, has_a_lower_rate }
+import ./spells { Spells }
 import ./triangle { Triangle }
 
 // The fewest low cells that a line needs. On a diagonal, each is a different cohort.

@@ -2,7 +2,7 @@
 import ./grid { Axis, Line, Spot, lies_on }
 import ./tally { Tally, pool }
 import ./triangle { Triangle }
-import ./usual { neighbor, side_of, usual_count, weeks_passed_over }
+import ./usual { is_ignored_week, neighbor, side_of, usual_count, weeks_passed_over }
 
 // How many cohorts on each side a cell is compared with.
 const reach = 3
@@ -80,6 +80,9 @@ fn gap_beside(week: Int, step: Int, ignored: [Line]) -> Int {
 
   var gap = 0
   while gap < ignored.size and ignored.has(Line { axis: :week, index: week + step * (gap + 1) }) {
+    invariant 0 <= gap <= ignored.size
+    invariant every between in 0..gap { is_ignored_week(week + step * (between + 1), ignored) }
+
     gap += 1
   }
 

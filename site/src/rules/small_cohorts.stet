@@ -10,15 +10,26 @@ pub const enough_people = 20
 
 // The cohorts that have a rate, but are too small to compare.
 pub fn small_cohorts(counts: Triangle) -> List<Int> {
-  claim result == range_list(0, counts.days / 7)
-    .filter(cohort => counts.people_in(cohort) > 0 and is_too_small(counts, cohort))
+  claim result.strictly_sorted((one, other) => one < other)
+  claim every cohort: Int {
+    result.has(cohort) == (counts.people_in(cohort) > 0 and is_too_small(counts, cohort))
+  }
 
   cohorts = List.filled_by(counts.weeks(), cohort => cohort)
-  largest = cohorts.map(cohort => counts.people_in(cohort)).max() else return []
-  cohorts.filter(cohort => {
-    people = counts.people_in(cohort)
-    0 < people < enough_people and 10 * people < largest
-  })
+  prove every cohort in 0..counts.weeks() { cohorts[cohort] == cohort }
+  cohorts.filter(cohort => is_small(counts, cohort))
+}
+
+fn is_small(counts: Triangle, cohort: Int) -> Bool {
+  claim result == (counts.people_in(cohort) > 0 and is_too_small(counts, cohort))
+
+  people = counts.people_in(cohort)
+  if people == 0 or people >= enough_people { return false }
+  for other in 0..counts.weeks() {
+    if 10 * people < counts.people_in(other) { return true }
+  }
+
+  false
 }
 
 // What the findings are made from. A cohort that's too small has nobody in it here.
@@ -60,6 +71,14 @@ pub proof fn small_cohorts_change_no_finding(one: Triangle, other: Triangle, age
 
   claim diagnose(one) == diagnose(other)
   claim Trend(one, age, diagnose(one)).answer() == Trend(other, age, diagnose(other)).answer()
+
+  prove every cohort in 0..one.days / 7 {
+    one.cell(cohort, 1)?.people == other.cell(cohort, 1)?.people
+  } by {
+    prove one.at(Spot { cohort, age: 1 })?.people == other.at(Spot { cohort, age: 1 })?.people
+  }
+
+  prove every cohort: Int { is_too_small(one, cohort) == is_too_small(other, cohort) }
 
   same_cells_make_the_same_triangle(comparable(one), comparable(other))
 }

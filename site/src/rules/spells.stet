@@ -1,5 +1,5 @@
 // Follows the same cohorts from week to week, to find the calendar weeks that weren't ordinary.
-import ./change { Change, aged_changes, changes, total }
+import ./change { Change, aged_changes, changes, has_a_lower_rate, total }
 import ./dips { several }
 import ./grid { Line }
 import ./small_cohorts { first_cohort }
@@ -21,17 +21,6 @@ pub data Spells {
   good: List<Line> = [],
 }
 
-// Some cohort has fewer returns in this week than it had in an earlier one.
-pub spec fn has_a_lower_rate(triangle: Triangle, week: Int) -> Bool {
-  any cohort in 0..week {
-    any age in 1..week - cohort {
-      triangle.cell(cohort, week - cohort) is some(now)
-        and triangle.cell(cohort, age) is some(before)
-        and now.returned < before.returned
-    }
-  }
-}
-
 pub fn Spells.new(triangle: Triangle) -> Spells {
   claim every line in result.falls { has_a_lower_rate(triangle, line.index) }
 
@@ -39,6 +28,9 @@ pub fn Spells.new(triangle: Triangle) -> Spells {
   launch = first_cohort(triangle) else return spells
   var ordinary: List<Int> = [launch + 1], week = launch + 2
   while week < triangle.weeks() {
+    invariant every earlier in ordinary { earlier < week }
+    invariant every line in spells.falls { has_a_lower_rate(triangle, line.index) }
+
     outage = outage_from(triangle, week, ordinary)
     good = good_spell_from(triangle, week, ordinary)
     if not outage.is_empty() {
@@ -70,6 +62,9 @@ pub fn Spells.unusual_for(self, line: Line) -> List<Line> {
 
 // This is empty unless an outage begins in the week `first`.
 fn outage_from(triangle: Triangle, first: Int, ordinary: [Int]) -> List<Line> {
+  proved require every earlier in ordinary { earlier < first }
+  claim every line in result { has_a_lower_rate(triangle, line.index) }
+
   // A fall just after a rise may only be the end of it.
   [.., earlier, last] = ordinary else return []
   if total(changes(triangle, last, earlier)).is_up() { return [] }
@@ -79,6 +74,8 @@ fn outage_from(triangle: Triangle, first: Int, ordinary: [Int]) -> List<Line> {
 
   var outage: List<Line> = [Line { axis: :week, index: first }]
   for week in first + 1..triangle.weeks() {
+    invariant every line in outage { has_a_lower_rate(triangle, line.index) }
+
     if has_risen(triangle, week) or not is_fall(best_changes(triangle, week, last, ordinary)) {
       break
     }
@@ -138,6 +135,10 @@ fn has_fallen(triangle: Triangle, week: Int, ordinary: [Int]) -> Bool {
 
 // They're down in all, and so are several of the cohorts, or most of them.
 fn is_fall(cohorts: [Change]) -> Bool {
+  claim if result {
+    any change in cohorts { change.now.returned < change.before.returned }
+  }
+
   down = cohorts.count(change => change.is_down())
   total(cohorts).is_down() and (down >= several or 2 * down > cohorts.size)
 }

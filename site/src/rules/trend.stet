@@ -28,10 +28,17 @@ pub data Half { spots: List<Spot>, tally: Tally }
 pub data Absence { cohort: Int, older: Tally, newer: Tally }
 
 pub fn Trend.new(counts: Triangle, age: Int, findings: Findings) -> Trend {
+  spec compared = comparable(counts)
+
+  // The halves' cells are added up as they were counted.
+  claim every spot in result.older.spots + result.newer.spots {
+    compared.at(spot) == counts.at(spot)
+  }
+
   claim every spot in result.older.spots { spot.age == age and is_finished(spot, counts.days) }
   claim every spot in result.newer.spots { spot.age == age and is_finished(spot, counts.days) }
-  claim result.older.tally == counts.combined(result.older.spots)
-  claim result.newer.tally == counts.combined(result.newer.spots)
+  claim result.older.tally == compared.combined(result.older.spots)
+  claim result.newer.tally == compared.combined(result.newer.spots)
 
   // Only a cohort with somebody in it makes up a half's numbers.
   claim every spot in result.older.spots + result.newer.spots {
@@ -64,8 +71,8 @@ pub fn Trend.new(counts: Triangle, age: Int, findings: Findings) -> Trend {
   claim result.absences.map(absence => absence.cohort)
     == (result.older.spots + result.newer.spots).map(spot => spot.cohort)
   claim every absence in result.absences {
-    adds_up_the_others(absence.older, counts, result.older.spots, absence.cohort)
-      and adds_up_the_others(absence.newer, counts, result.newer.spots, absence.cohort)
+    adds_up_the_others(absence.older, compared, result.older.spots, absence.cohort)
+      and adds_up_the_others(absence.newer, compared, result.newer.spots, absence.cohort)
   }
 
   triangle = comparable(counts)

@@ -72,6 +72,9 @@ pub fn Triangle.has_rate(self, spot: Spot) -> Bool {
 // How many people a cohort's rates are out of. That's 0 if it has no finished cell.
 pub fn Triangle.people_in(self, cohort: Int) -> Int {
   claim result == (@cell(cohort, 1)?.people else 0)
+  claim every age: Int {
+    if @cell(cohort, age) is some(tally) { tally.people == result }
+  }
 
   @at(Spot { cohort, age: 1 })?.people else 0
 }

@@ -48,11 +48,14 @@ pub spec fn side_of(
 
 // A side passes over three or more ignored weeks in a row, if they're right beside the cell's own.
 pub spec fn weeks_passed_over(week: Int, step: Int, ignored: [Line]) -> Int {
-  in_a_row = range_list(0, ignored.size).find_where(between => not any line in ignored {
-    line.axis == :week and line.index == week + step * (between + 1)
-  }) else ignored.size
-
+  in_a_row = range_list(0, ignored.size)
+      .find_where(between => not is_ignored_week(week + step * (between + 1), ignored))
+    else ignored.size
   if in_a_row >= 3 { in_a_row } else { 0 }
+}
+
+pub spec fn is_ignored_week(week: Int, ignored: [Line]) -> Bool {
+  any line in ignored { line.axis == :week and line.index == week }
 }
 
 // A cell adds nothing if it hasn't finished, or is on an ignored line.
