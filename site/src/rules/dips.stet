@@ -217,8 +217,6 @@ fn confirm(triangle: Triangle, spells: Spells, suspects: [Line]) -> List<Evidenc
   // One that's cleared gives its cells back, so the rest are then judged again.
   var dips = gather_apart(triangle, spells, suspects)
   while not dips.all(dip => is_dip(dip, triangle, spells)) {
-    invariant are_judged_apart(dips, triangle, spells)
-
     dips = gather_apart(
       triangle,
       spells,

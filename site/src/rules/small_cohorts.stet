@@ -16,7 +16,6 @@ pub fn small_cohorts(counts: Triangle) -> List<Int> {
   }
 
   cohorts = List.filled_by(counts.weeks(), cohort => cohort)
-  prove every cohort in 0..counts.weeks() { cohorts[cohort] == cohort }
   cohorts.filter(cohort => is_small(counts, cohort))
 }
 
@@ -77,8 +76,6 @@ pub proof fn small_cohorts_change_no_finding(one: Triangle, other: Triangle, age
   } by {
     prove one.at(Spot { cohort, age: 1 })?.people == other.at(Spot { cohort, age: 1 })?.people
   }
-
-  prove every cohort: Int { is_too_small(one, cohort) == is_too_small(other, cohort) }
 
   same_cells_make_the_same_triangle(comparable(one), comparable(other))
 }

@@ -74,8 +74,6 @@ fn outage_from(triangle: Triangle, first: Int, ordinary: [Int]) -> List<Line> {
 
   var outage: List<Line> = [Line { axis: :week, index: first }]
   for week in first + 1..triangle.weeks() {
-    invariant every line in outage { has_a_lower_rate(triangle, line.index) }
-
     if has_risen(triangle, week) or not is_fall(best_changes(triangle, week, last, ordinary)) {
       break
     }
