@@ -126,11 +126,12 @@ It's proved that:
 
 - A blamed week has at least three different cohorts that are low in that same finished week. They're most of the cohorts that can be compared, and together all of those are at least 15% short. The same goes for the cells of a blamed cohort or age.
 - No two cohorts account for a blamed week: whichever two are left out, the others are still 15% short together.
+- In a blamed week, some cohort has fewer returns than it had in an earlier one. So if no cohort's rate ever changes, no calendar week is blamed.
 - A blamed line is judged on every cell that can be compared, once each, whether it's low or healthy. A finished cell is left out only if it has nobody in it, is in a cohort that's too small, is on another blamed line, or lacks the neighbors to be judged by.
-- A cell's usual count is worked out as described, without the neighbors that are on other blamed lines. A cell is never low if its rate is as good as that of the remaining neighbors on either side.
+- A cell's usual count is worked out as described, without the neighbors that are on other blamed lines or in the weeks that were found to be unusual. A cell is never low if its rate is as good as that of the remaining neighbors on either side.
 - A dip that's not attributed is a finished cell on no blamed line, at least 25% short.
 
-It's not proved that a blamed line really fell, only that it's below its usual counts. The last few weeks can be blamed just for following a good week, or because each cohort is worse than the one before. Nor is it proved that a real dip is found, and one that lasts four weeks or more can be missed. REVIEWS.md has examples.
+Finding the unusual weeks is only tested, on drawn outages, good weeks and steady falls. So is that a blamed week's cohorts fell by more than age explains. It's not proved that a blamed cohort or age really fell, only that it's below its usual counts, nor that a real dip is found. "Known limits" has some that are missed.
 
 The standard errors and the first cohort's allowance are only tested. So is that the page finds what each story planted and no more, on four samples of each, counting everyone who opened the app.
 
@@ -145,7 +146,7 @@ The page splits the cohorts into an older and a newer half, and compares their r
 - A Perhaps names a cohort of the two halves, and each rate without it adds up the whole counts of that half's other cohorts.
 - It names the cohort whose absence weakens the answer most, in standard errors, to within a billionth. Of cohorts that tie exactly, it names the earliest.
 
-The size of a standard error is only tested. It's not proved that a gap comes from the users themselves: a dip that was missed stays in the halves, so a long outage can give a Yes or a No when all cohorts are alike.
+The size of a standard error is only tested. It's not proved that a gap comes from the users themselves: a dip that was missed stays in the halves, so it can give a Yes or a No when all cohorts are alike.
 
 ### Small cohorts
 
@@ -205,11 +206,20 @@ For a log:
 
 ## Known limits
 
-Each example is the end of an address.
+An example that begins with `?` is the end of an address. REVIEWS.md has logs for several of the others.
 
-- Within a small group, a week, a cohort or an age is occasionally blamed falsely. Chance gets a week blamed at `?story=false_alarm&sample=11&plan=team&start=wrote&days=84`, and one bad cell gets a cohort blamed at `?story=false_alarm&sample=8&plan=free&returning=wrote&days=84`. Stricter rules would miss real dips.
+- A log can't tell an outage from a change for good, so a fall in all cohorts that never ends is blamed week after week. So is the end of good weeks that were taken for ordinary: those that a log begins with, those that outnumber the weeks before them, and sometimes mild or very early ones, which can't be told from age.
+- An outage is missed if it begins in the first two weeks that have rates. A long one can be missed if it's shallow and early, or if the cohorts also change steadily, since its weeks are then set against distant cohorts.
+- Soon after a rise for good, a week that only drops back to the old rates isn't a dip.
+- A dip that's several ages or cohorts wide is missed, or only partly blamed, and what's missed stays in the answer.
+- A week in which many cohorts fall isn't blamed unless they're most of them. Its card says "Only 18 cohorts fell sharply … That's too few to blame the week", without saying that it takes most.
+- A cohort of 20 is compared like any other. As the only neighbor of a large one it can make a dip that's not attributed, and a few such cohorts can be a whole half of the answer.
+- Within a small group, a week, a cohort or an age is occasionally blamed falsely, and its card is worded as firmly as any other. Chance gets a week blamed at `?story=false_alarm&sample=11&plan=team&start=wrote&days=84`, and one bad cell gets a cohort blamed at `?story=false_alarm&sample=8&plan=free&returning=wrote&days=84`. Stricter rules would miss real dips.
 - The foot of a rise can pass for a dip in the first cohort, as at `?sample=4&plan=free&days=105`. Never blaming that cohort would miss a bad launch.
 - A dip's usual rate is rounded to whole people in each cell, which moves it by a few points in a cohort of ten.
+- A stray date can be up to 13 days late without being noticed. It can finish a week that has hardly begun, which is then blamed.
+- With the date wound back into a cohort's week of joining, its "People" under a kind of first week uses steps that hadn't happened yet. That changes no rate.
+- The page overflows a window 320 wide. With forced colors, a selected card's title is unreadable, and the bars of "Plan" and "First week" are gone.
 - With hundreds of thousands of people, or dozens of dips, a change of date, group or definition can take a second or two, so a replay is slow.
 
 ## The code

@@ -84,6 +84,17 @@ test "a few testers don't hide a dip of thousands of people" {
   expect tab.count(css("#trend .left-out circle")) == 2
 }
 
+test "the line about small cohorts fits a phone, and neither moves nor covers the triangle" {
+  set_time_limit(120s)
+  tab = tab_with(weekly_log(14, cohort => if cohort < 12 { 1 } else { 50 }, (_, _) => 40.0))
+  tab.resize(360, 700)
+  (line, triangle) = (tab.bounding_box(css("#too-small")), tab.bounding_box(css(".workbench")))
+  expect tab.has_text(css("#too-small"), "12 cohorts") and not line.overlaps(triangle)
+  expect not tab.overflows_horizontally(css("html"))
+  tab.type("Data through", "70")
+  expect tab.count(css("#too-small")) == 0 and tab.bounding_box(css(".workbench")).y == triangle.y
+}
+
 test "a cohort of 20 isn't too small" {
   set_time_limit(120s)
   tab = tab_with(launch_after(20, 0.0))
