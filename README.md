@@ -184,7 +184,7 @@ Nothing about what's drawn is proved, nor that the page hands your choices to th
 - A blamed first cohort's card sets it against "later cohorts", and says that this may be the start of a rise. A blamed week's sets it against "nearby cohorts at the same ages".
 - A calendar week also has to be 15% and 1.5 standard errors short without any two of its cohorts.
 - A line that's suspected and then cleared gives its cells back, and the rest are judged again. If that clears them all, the strongest that's a dip by itself is blamed.
-- Until there are six ordinary weeks, and for two weeks after an unusual one, few cohorts show what age does. An outage of over three weeks that begins then needs a fall of 35%. One that begins in the third week that has rates also has to end. None begins earlier, or just after an ordinary week that rose by over a tenth.
+- What age does is poorly known until there are six ordinary weeks, and the last two are in a row. Till then an outage of over three weeks has to begin with a fall of 35%, or end with a clear rise. One that begins in the third week that has rates also has to end. None begins earlier. Just after an ordinary week that rose by over a tenth, it has to be 35% below the one before that.
 - Where no cohort shows what age does, an outage goes on while returns are over a tenth down as they stand, and good weeks go on until a clear fall. A rise that only makes up for a fall in the week before isn't a good week.
 - If a week is below its neighbors only because its cohorts always are, a cell of it is reported as not attributed only if it's also a quarter below its own week before.
 - So a dip has to stand out from its neighbors. A lasting drop at some age isn't called one, week 1 can't be blamed as an age, and within one plan or kind of first week a dip is often missed.
@@ -209,7 +209,7 @@ For a log:
 An example that begins with `?` is the end of an address. REVIEWS.md has logs for several of the others.
 
 - A log can't tell an outage from a change for good, so a fall in all cohorts that never ends is blamed week after week. So is the end of good weeks that were taken for ordinary: those that a log begins with, those that outnumber the weeks before them, and sometimes mild or very early ones, which can't be told from age.
-- An outage is missed if it begins in the first two weeks that have rates. A long one can be missed if it's shallow and early, or if the cohorts also change steadily, since its weeks are then set against distant cohorts.
+- An outage is missed if it begins in the first two weeks that have rates. A long one can be missed if it's shallow, early and not over, or if the cohorts also change steadily, since its weeks are then set against distant cohorts.
 - Soon after a rise for good, a week that only drops back to the old rates isn't a dip.
 - A dip that's several ages or cohorts wide is missed, or only partly blamed, and what's missed stays in the answer.
 - A week in which many cohorts fall isn't blamed unless they're most of them. Its card says "Only 18 cohorts fell sharply … That's too few to blame the week", without saying that it takes most.

@@ -5,8 +5,9 @@ import ./grid { Line }
 import ./small_cohorts { first_cohort }
 import ./triangle { Triangle }
 
-// Until there are this many ordinary weeks, and just after an unusual one, few cohorts show what
-// age does to a rate. So an outage then has to be brief, or begin with a deep fall.
+// What age does to a rate is poorly known until there are this many ordinary weeks, and the last
+// two are in a row. Till then an outage has to be brief, begin with a deep fall or end with a clear
+// rise.
 const settled_weeks = 6
 const deep_percent = 35
 
@@ -65,19 +66,21 @@ fn outage_from(triangle: Triangle, first: Int, ordinary: [Int]) -> List<Line> {
   proved require every earlier in ordinary { earlier < first }
   claim every line in result { has_a_lower_rate(triangle, line.index) }
 
-  // A fall just after a rise may only be the end of it.
+  // A fall just after a rise may only be the end of it, unless it goes far below the week before.
   [.., earlier, last] = ordinary else return []
-  if total(changes(triangle, last, earlier)).is_up() { return [] }
+  if total(changes(triangle, last, earlier)).is_up()
+      and not total(best_changes(triangle, first, earlier, ordinary))
+        .is_clearly_down(percent: deep_percent) {
+    return []
+  }
 
   fall = aged_changes(triangle, first, last, ordinary)
   if not is_fall(fall) or not total(fall).is_clearly_down() { return [] }
 
   var outage: List<Line> = [Line { axis: :week, index: first }]
   for week in first + 1..triangle.weeks() {
-    if has_risen(triangle, week) or not is_fall(best_changes(triangle, week, last, ordinary)) {
-      break
-    }
-
+    if has_risen(triangle, week) { return outage }
+    if not is_fall(best_changes(triangle, week, last, ordinary)) { break }
     outage.push(Line { axis: :week, index: week })
   }
 

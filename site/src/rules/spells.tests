@@ -19,10 +19,11 @@ test outage_weeks {
   [40, 40, 40, 40, 34, 34]                 => [5, 6]
   [40, 40, 40, 40, 35, 35]                 => []
 
-  // To last over three weeks it needs a fall of 35%, or else six ordinary weeks with two just
-  // before.
+  // To last over three weeks it needs a fall of 35%, a rise at its end, or six ordinary weeks with
+  // two just before.
   [40, 40, 40, 26, 26, 26, 26]             => [4, 5, 6, 7]
   [40, 40, 40, 40, 40, 27, 27, 27, 27]     => []
+  [40, 40, 40, 40, 40, 27, 27, 27, 27, 40] => [6, 7, 8, 9]
   [40, 40, 40, 40, 40, 40, 34, 34, 34, 34] => [7, 8, 9, 10]
   [40, 40, 40, 40, 40, 40, 80, 40, 27, 27, 27, 27] => []
 
@@ -33,9 +34,10 @@ test outage_weeks {
   // If they're still well down after a rise, another begins.
   [40, 40, 40, 40, 10, 10, 25, 25]         => [5, 6, 7, 8]
 
-  // One that begins in the third week has to end, and none begins just after a rise.
+  // One that begins in the third week has to end, and just after a rise it has to be deep.
   [40, 40, 10, 10, 10, 40]                 => [3, 4, 5]
   [40, 40, 10, 10, 10, 10]                 => []
+  [40, 40, 40, 40, 45, 10, 10, 10, 10]     => [6, 7, 8, 9]
   [40, 20, 40, 20, 20, 20]                 => []
 }
 
