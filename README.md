@@ -36,7 +36,7 @@ These must always hold:
 A dip's card sets cohorts against each other at the same age. To learn whether anyone changed, the page also follows the same cohorts from week to week, against the last ordinary week. It allows for age by cutting each cohort's earlier count by as much as the three cohorts before it lost between the same ages, in ordinary weeks. A clear rise or fall is one of 15% and three standard errors.
 
 - **A week is blamed only if its cohorts fell,** by over a tenth in all, and in several of them or most.
-- **Good weeks** begin with a clear rise, in which at least half of the cohorts are up on the week before, and last while returns are over a tenth up. They aren't used as another week's neighbors, so the weeks round them aren't dips. They stay in the answer. If they last over three weeks and outnumber the ordinary weeks before them, they're a rise for good, and are ordinary.
+- **Good weeks** begin with a clear rise, in which at least half of the cohorts are up on the week before, and last while returns are over a tenth up. They're only used as each other's neighbors when a week is judged, so the weeks round them aren't dips. They stay in the answer. If they last over three weeks and outnumber the ordinary weeks before them, they're a rise for good, and are ordinary.
 - **An outage begins** with a clear fall, in several cohorts or most. Each of its weeks is set against the weeks before and after the outage, however long it is, and has its own card.
 - **It's over** in the first week when returns clearly rise from the week before, or are back within a tenth of the last ordinary week's. If they're still clearly down after a rise, another begins.
 - **The limit of that rule** is that a log can't tell an outage from a change for good. If all cohorts fall together and never come back, every week since is blamed and left out of the answer, however many there are.

@@ -14,13 +14,14 @@ const deep_percent = 35
 // A spell of up to this many weeks is believed however few ordinary ones came before it.
 const brief_weeks = 3
 
-pub data Spells {
+pub type Spells {
   // The weeks in which the cohorts fell below their own ordinary rates.
-  falls: List<Line> = [],
+  pub readonly falls: List<Line> = [],
   // The weeks of each outage that lasted two or more.
-  outages: List<Line> = [],
+  pub readonly outages: List<Line> = [],
   good: List<Line> = [],
 }
+  claim every line in @outages + @good { line.axis == :week }
 
 pub fn Spells.new(triangle: Triangle) -> Spells {
   claim every line in result.falls { has_a_lower_rate(triangle, line.index) }
@@ -56,6 +57,9 @@ pub fn Spells.new(triangle: Triangle) -> Spells {
 
 // The other weeks that can't say what's usual when this line is judged.
 pub fn Spells.unusual_for(self, line: Line) -> List<Line> {
+  // None of them crosses the line, so they never take away one of its own cells.
+  claim every other in result { line.axis == :week and other.axis == :week and other != line }
+
   if line.axis != :week { return [] }
   unusual = if @good.has(line) { @outages } else { @outages + @good }
   unusual.filter(other => other != line)
@@ -64,7 +68,9 @@ pub fn Spells.unusual_for(self, line: Line) -> List<Line> {
 // This is empty unless an outage begins in the week `first`.
 fn outage_from(triangle: Triangle, first: Int, ordinary: [Int]) -> List<Line> {
   proved require every earlier in ordinary { earlier < first }
-  claim every line in result { has_a_lower_rate(triangle, line.index) }
+  claim every line in result {
+    line.axis == :week and has_a_lower_rate(triangle, line.index)
+  }
 
   // A fall just after a rise may only be the end of it, unless it goes far below the week before.
   [.., earlier, last] = ordinary else return []
@@ -94,6 +100,8 @@ fn outage_from(triangle: Triangle, first: Int, ordinary: [Int]) -> List<Line> {
 
 // This is empty unless some good weeks begin with the week `first`.
 fn good_spell_from(triangle: Triangle, first: Int, ordinary: [Int]) -> List<Line> {
+  claim every line in result { line.axis == :week }
+
   last = ordinary[ordinary.size - 1]
   step = changes(triangle, first, first - 1)
   is_a_rise = 2 * step.count(change => change.now.returned > change.before.returned) >= step.size
