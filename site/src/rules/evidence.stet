@@ -64,6 +64,21 @@ fn pool_side(triangle: Triangle, spot: Spot, axis: Axis, step: Int, ignored: [Li
     == nearby.sum(near => neighbor(triangle, near.cohort, near.age, ignored).returned)
   prove total.people
     == nearby.sum(near => neighbor(triangle, near.cohort, near.age, ignored).people)
+
+  // The prover finds the rest by itself, but takes ten times as long.
+  if axis != :age {
+    spec start = spot.cohort + step * weeks_passed_over(spot.cohort + spot.age, step, ignored)
+    spec first = neighbor(triangle, start + step, spot.age, ignored)
+    spec second = neighbor(triangle, start + 2 * step, spot.age, ignored)
+    spec third = neighbor(triangle, start + 3 * step, spot.age, ignored)
+    prove nearby.size == 3
+      and nearby[0].cohort == start + step
+      and nearby[1].cohort == start + 2 * step
+      and nearby[2].cohort == start + 3 * step
+    prove total.returned == first.returned + second.returned + third.returned
+    prove total.people == first.people + second.people + third.people
+  }
+
   total
 }
 
