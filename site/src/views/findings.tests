@@ -50,6 +50,74 @@ test "a bad week after a good one is still blamed" {
   expect tab.has_text(css(".finding.axis-week"), "10.0% returned, against 30.0%")
 }
 
+// Cohorts of 1,000 fade alike, and each calendar week has `percent(week)` of their ordinary rates.
+fn fading_log(weeks: Int, percent: fn(Int) -> Int) -> Text {
+  ordinary = [40, 30, 25, 22, 20]
+  weekly_log(
+    weeks,
+    _ => 1000,
+    (cohort, week) => {
+      F64(ordinary[min(week - cohort, 5) - 1] * percent(week)) / 100.0
+    },
+  )
+}
+
+table two_good_weeks(week: Int) -> Int {
+  3    => 120
+  14   => 150
+  else => 100
+}
+
+test "two good weeks don't get the ordinary ones blamed, at any date" {
+  set_time_limit(120s)
+  tab = tab_with(fading_log(20, two_good_weeks))
+  expect dips(tab) == ["None found"]
+  expect_answer(tab, "No clear change", "23.4%", "22.0%")
+  for weeks in reverse 2..20 {
+    tab.type("Data through", "{7 * weeks}")
+    expect dips(tab) == ["None found"]
+    if weeks == 15 { expect_answer(tab, "No clear change", "23.8%", "22.0%") }
+    if weeks == 14 { expect_answer(tab, "No clear change", "22.0%", "22.0%") }
+  }
+}
+
+test "nor do two that are close together, or begin a week later" {
+  set_time_limit(120s)
+  (weeks, mild, strong) = each((12, 3, 5), (20, 4, 14))
+  log = fading_log(weeks, week => if week == mild {
+    120
+  } else if week == strong {
+    150
+  } else {
+    100
+  })
+
+  expect dips(tab_with(log)) == ["None found"]
+}
+
+test "a bad week after two good ones is the only dip" {
+  set_time_limit(120s)
+  tab = tab_with(fading_log(20, week => if week == 15 { 50 } else { two_good_weeks(week) }))
+  expect dips(tab) == ["Week of Apr 20"] and tab.count(css(".finding.axis-week")) == 1
+  expect_answer(tab, "No clear change", "23.4%", "22.0%")
+}
+
+test "an outage after two good weeks is blamed, and nothing else is" {
+  set_time_limit(120s)
+  tab = tab_with(fading_log(20, week => if week >= 16 { 50 } else { two_good_weeks(week) }))
+  expect dips(tab) == ["Week of Apr 27", "Week of May 4", "Week of May 11", "Week of May 18"]
+  expect tab.count(css(".finding.axis-week")) == 4
+  expect_answer(tab, "No clear change", "23.8%", "22.0%")
+}
+
+test "so is an outage between two good weeks" {
+  set_time_limit(120s)
+  tab = tab_with(fading_log(20, week => if 8 <= week <= 11 { 50 } else { two_good_weeks(week) }))
+  expect dips(tab) == ["Week of Mar 2", "Week of Mar 9", "Week of Mar 16", "Week of Mar 23"]
+  expect tab.count(css(".finding.axis-week")) == 4
+  expect_answer(tab, "No clear change", "23.8%", "22.0%")
+}
+
 test "the latest week isn't blamed because each cohort is worse than the one before" {
   set_time_limit(120s)
   tab = tab_with(weekly_log(14, _ => 1000, (cohort, _) => 60.0 * 0.9.pow(F64(cohort))))
