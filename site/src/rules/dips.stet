@@ -108,6 +108,33 @@ pub proof fn steady_cohorts_blame_no_week(counts: Triangle) {
   claim every dip in diagnose(counts).dips { dip.line.axis != :week }
 }
 
+// If all cohorts are alike, and the first two weeks with rates are ordinary, one or two good weeks
+// get no week blamed. Rates can do anything with age, and the good weeks can be of any size.
+pub proof fn two_good_weeks_blame_no_week(counts: Triangle, launch: Size, one: Int, other: Int) {
+  spec weeks = counts.days / 7
+
+  // The cohorts that can be compared are those from the launch on.
+  require every cohort in 0..weeks - 1 {
+    (cohort >= launch) == (counts.people_in(cohort) > 0 and not is_too_small(counts, cohort))
+  }
+
+  // Only in the two good weeks does any of them have a better rate than another at the same age.
+  require one > launch + 2 and other > launch + 2
+  require every cohort in launch..weeks {
+    every peer in launch..weeks {
+      every age in 1..weeks {
+        if counts.cell(cohort, age) is some(own)
+            and counts.cell(peer, age) is some(theirs)
+            and own.returned * theirs.people > theirs.returned * own.people {
+          cohort + age == one or cohort + age == other
+        }
+      }
+    }
+  }
+
+  claim every dip in diagnose(counts).dips { dip.line.axis != :week }
+}
+
 pub spec fn low_cells(dip: Evidence) -> Int {
   dip.readings.count(reading => 10 * reading.actual.returned < 9 * reading.usual.returned)
 }

@@ -1,4 +1,5 @@
 // Draws what happens to an app's calendar weeks, and expects the findings to say just that.
+import random
 import ./dips { Findings, diagnose }
 import ./fixtures { triangle_of, week }
 import ./trend { Trend }
@@ -68,6 +69,82 @@ test "good weeks are never a dip, and don't hide one" (
   })
 
   expect_only_weeks(diagnose(triangle), bad_week, bad_week + 1)
+}
+
+// What age does to the rates of cohorts that are all alike, in returns per 1,000 people.
+type Aging = level | settling | steep | rising
+
+fn per_thousand(aging: Aging, age: Int) -> Int {
+  by_age = match aging {
+    :level => [300, 300, 300, 300, 300]
+    :settling => [400, 300, 250, 220, 200]
+    :steep => [400, 240, 180, 150, 130]
+    :rising => [200, 300, 330, 300, 280]
+  }
+
+  by_age[min(age, 5) - 1]
+}
+
+fn alike(weeks: Int, aging: Aging, percent: fn(Int) -> Int) -> Triangle {
+  triangle_of(weeks, 1000, spot => per_thousand(aging, spot.age) * percent(spot.week()) / 100)
+}
+
+fn blamed_weeks(triangle: Triangle) -> List<Int> {
+  diagnose(triangle).dips.filter(dip => dip.line.axis == :week).map(dip => dip.line.index)
+}
+
+test "two good weeks, however mild or early, get no week blamed and don't hide an outage" (
+  weeks: Weeks,
+  aging: Aging,
+  one: (Pick, Pick),
+  other: (Pick, Pick),
+  start: Pick,
+  length: Pick,
+) {
+  set_time_limit(120s)
+  var percents = List.filled(weeks + 1, 100)  // The last hasn't finished.
+  percents[3 + one.0 % 4] = 110 + one.1 % 30
+  percents[3 + other.0 % (weeks - 3)] = 110 + other.1
+  expect blamed_weeks(alike(weeks, aging, index => percents[index])) == []
+
+  // An outage can be missed if rates rise with age, or just after early good weeks. README.md gives
+  // both as limits.
+  if aging == :rising { return }
+
+  first = 9 + start % (weeks - 9)
+  outage = List.filled_by(1 + length % (weeks - first), index => first + index)
+  for index in outage { percents[index] = 40 }
+  expect blamed_weeks(alike(weeks, aging, index => percents[index])) == outage
+}
+
+test "nor do more in a row, unless they outnumber the weeks before them" (
+  weeks: Weeks,
+  aging: Aging,
+  start: Pick,
+  length: Pick,
+  boost: Pick,
+) {
+  set_time_limit(120s)
+  first = 3 + start % (weeks - 4)
+  end = first + 1 + length % (first - 1)
+  percent = 110 + boost / 2
+  triangle = alike(weeks, aging, index => if first <= index < end { percent } else { 100 })
+  expect blamed_weeks(triangle) == []
+}
+
+test "nor does one when there's chance in the returns" {
+  set_time_limit(120s)
+  (good, percent) = (each(3..=6), each(120, 130, 140))
+  var rng = random.new(good * percent)
+  for _ in 0..5 {
+    triangle = triangle_of(14, 500, spot => {
+      boost = if spot.week() == good { percent } else { 100 }
+      chance = F64(per_thousand(:settling, spot.age) * boost) / 100_000.0
+      List.filled_by(500, _ => rng.chance(chance)).count(has_returned => has_returned)
+    })
+
+    expect blamed_weeks(triangle) == []
+  }
 }
 
 test "a mailing every few weeks doesn't make dips of the weeks between" {
