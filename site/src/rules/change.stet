@@ -1,5 +1,5 @@
-// How the same cohorts did in two calendar weeks. A dip's evidence sets cohorts against each other,
-// so it can't say whether any of them changed.
+// How two calendar weeks compare, in the same cohorts or at the same ages. A dip's evidence sets
+// cohorts against each other, so it can't say whether any of them changed.
 import ./grid { Spot }
 import ./tally { Tally, pool }
 import ./triangle { Triangle }
@@ -11,7 +11,7 @@ const guides = 3
 const clear_percent = 15
 const clear_errors = 3.0
 
-// The same people's returns in one week, and in an earlier one.
+// The returns of one cohort, or at one age, in one week and in an earlier one.
 pub data Change { now: Tally, before: Tally }
 
 pub fn Change.is_down(self) -> Bool { 10 * @now.returned < 9 * @before.returned }
@@ -101,6 +101,31 @@ fn aging_before(
 
   if found.is_empty() { return none }
   total(found)
+}
+
+// Whether a week does as well as an earlier one, age for age. It has to be within a tenth in all,
+// and at most of the ages that have a rate in both.
+pub fn does_as_well(triangle: Triangle, week: Int, since: Int) -> Bool {
+  ages = same_age_changes(triangle, week, since)
+  not total(ages).is_down() and 2 * ages.count(change => change.is_down()) < ages.size
+}
+
+pub fn does_better(triangle: Triangle, week: Int, since: Int) -> Bool {
+  total(same_age_changes(triangle, week, since)).is_up()
+}
+
+fn same_age_changes(triangle: Triangle, week: Int, since: Int) -> List<Change> {
+  List
+    .filled_by(since, index => index + 1)
+    .filter_map(age => same_age_change_of(triangle, age, week, since))
+}
+
+// These are different people, so the earlier count is scaled to the later cohort's size.
+fn same_age_change_of(triangle: Triangle, age: Int, week: Int, since: Int) -> Change? {
+  now = try triangle.at(Spot { cohort: week - age, age })
+  before = try triangle.at(Spot { cohort: since - age, age })
+  if now.people == 0 or before.people == 0 { return none }
+  Change { now, before: before.scaled_to(now.people) }
 }
 
 // Some cohort has fewer returns in this week than it had in an earlier one.

@@ -1,5 +1,7 @@
 // Follows the same cohorts from week to week, to find the calendar weeks that weren't ordinary.
-import ./change { Change, aged_changes, changes, has_a_lower_rate, total }
+import ./change {
+  Change, aged_changes, changes, does_as_well, does_better, has_a_lower_rate, total,
+}
 import ./dips { several }
 import ./grid { Line }
 import ./small_cohorts { first_cohort }
@@ -33,7 +35,16 @@ pub fn Spells.new(triangle: Triangle) -> Spells {
     invariant every earlier in ordinary { earlier < week }
     invariant every line in spells.falls { has_a_lower_rate(triangle, line.index) }
 
-    outage = outage_from(triangle, week, ordinary)
+    // Good weeks that are mild or early pass for ordinary, until returns drop back from them.
+    levels = ordinary_levels(triangle, ordinary, spells.falls)
+    peers = levels + recent_weeks(week, launch, spells.falls)
+    var is_down = has_fallen(triangle, week, ordinary)
+    if is_down and peers.filter(peer => does_as_well(triangle, week, peer)).max() is some(since) {
+      spells.good += ordinary.filter(index => index > since).map(calendar_week)
+      is_down = false
+    }
+
+    outage: List<Line> = if is_down { outage_from(triangle, week, ordinary, levels) } else { [] }
     good = good_spell_from(triangle, week, ordinary)
     if not outage.is_empty() {
       spells.falls += outage
@@ -43,10 +54,7 @@ pub fn Spells.new(triangle: Triangle) -> Spells {
       spells.good += good
       week += good.size
     } else {
-      if has_fallen(triangle, week, ordinary) {
-        spells.falls.push(Line { axis: :week, index: week })
-      }
-
+      if is_down { spells.falls.push(calendar_week(week)) }
       ordinary.push(week)
       week += 1
     }
@@ -66,7 +74,7 @@ pub fn Spells.unusual_for(self, line: Line) -> List<Line> {
 }
 
 // This is empty unless an outage begins in the week `first`.
-fn outage_from(triangle: Triangle, first: Int, ordinary: [Int]) -> List<Line> {
+fn outage_from(triangle: Triangle, first: Int, ordinary: [Int], levels: [Int]) -> List<Line> {
   proved require every earlier in ordinary { earlier < first }
   claim every line in result {
     line.axis == :week and has_a_lower_rate(triangle, line.index)
@@ -83,11 +91,12 @@ fn outage_from(triangle: Triangle, first: Int, ordinary: [Int]) -> List<Line> {
   fall = aged_changes(triangle, first, last, ordinary)
   if not is_fall(fall) or not total(fall).is_clearly_down() { return [] }
 
-  var outage: List<Line> = [Line { axis: :week, index: first }]
+  var outage: List<Line> = [calendar_week(first)]
   for week in first + 1..triangle.weeks() {
     if has_risen(triangle, week) { return outage }
     if not is_fall(best_changes(triangle, week, last, ordinary)) { break }
-    outage.push(Line { axis: :week, index: week })
+    if levels.any(level => does_as_well(triangle, week, level)) { break }
+    outage.push(calendar_week(week))
   }
 
   // One that never ends needs enough weeks before it to be judged by.
@@ -108,13 +117,13 @@ fn good_spell_from(triangle: Triangle, first: Int, ordinary: [Int]) -> List<Line
     and total(best_changes(triangle, first, last, ordinary)).is_clearly_up()
   if not is_a_rise or is_end_of_dip(triangle, first, ordinary) { return [] }
 
-  var spell: List<Line> = [Line { axis: :week, index: first }]
+  var spell: List<Line> = [calendar_week(first)]
   for week in first + 1..triangle.weeks() {
     aged = aged_changes(triangle, week, last, ordinary)
     has_dropped_back = total(changes(triangle, week, week - 1)).is_clearly_down()
       and not total(changes(triangle, week, last)).is_up()
     if has_dropped_back or (not aged.is_empty() and not total(aged).is_up()) { break }
-    spell.push(Line { axis: :week, index: week })
+    spell.push(calendar_week(week))
   }
 
   // Good weeks that outnumber the ordinary ones are a rise for good.
@@ -127,6 +136,36 @@ fn is_end_of_dip(triangle: Triangle, week: Int, ordinary: [Int]) -> Bool {
   has_dipped = is_fall(aged_changes(triangle, last, earlier, ordinary))
     or total(changes(triangle, last, earlier)).is_clearly_down(percent: deep_percent)
   has_dipped and not total(changes(triangle, week, earlier)).is_up()
+}
+
+// The weeks that show what's ordinary. That's the last ordinary week, and any that came just before
+// a step up, if the weeks since then could all have been good ones.
+fn ordinary_levels(triangle: Triangle, ordinary: [Int], falls: [Line]) -> List<Int> {
+  last = ordinary[ordinary.size - 1]
+  var levels: List<Int> = [last]
+  for at in 1..ordinary.size {
+    (before, first, length) = (ordinary[at - 1], ordinary[at], ordinary.size - at)
+    if not does_better(triangle, first, before) { continue }
+
+    // Good weeks don't just make up for a fall, outnumber the weeks before them, or go on rising as
+    // better cohorts do.
+    is_recovery = at > 1
+      and falls.has(calendar_week(before))
+      and not does_better(triangle, first, ordinary[at - 2])
+    is_too_long = length > first - ordinary[0]
+    is_still_rising = length > 2 and does_better(triangle, last, first)
+    if not (is_recovery or is_too_long or is_still_rising) { levels.push(before) }
+  }
+
+  levels
+}
+
+// Two good weeks can't be all three of these, however they began. The first week that has rates is
+// left out, since it shows only one cohort.
+fn recent_weeks(week: Int, launch: Int, falls: [Line]) -> List<Int> {
+  [week - 1, week - 2, week - 3].filter(
+    earlier => earlier > launch + 1 and not falls.has(calendar_week(earlier))
+  )
 }
 
 fn has_risen(triangle: Triangle, week: Int) -> Bool {
@@ -157,3 +196,5 @@ fn best_changes(triangle: Triangle, week: Int, since: Int, ordinary: [Int]) -> L
   aged = aged_changes(triangle, week, since, ordinary)
   if aged.is_empty() { changes(triangle, week, since) } else { aged }
 }
+
+fn calendar_week(index: Int) -> Line { Line { axis: :week, index } }

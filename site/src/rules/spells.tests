@@ -44,9 +44,15 @@ test outage_weeks {
 fn good_weeks(percents: [Int]) -> List<Int> { spells_of(percents).good.map(line => line.index) }
 
 test good_weeks {
+  [34, 34, 34, 40]                     => [4]
   [34, 34, 34, 40, 34]                 => [4]
-  [35, 35, 35, 40, 35]                 => []
+  [35, 35, 35, 40]                     => []
   [30, 30, 30, 60, 45, 33]             => [4, 5]
+
+  // A milder rise, of over a tenth, is known only once returns drop back.
+  [35, 35, 35, 40, 35]                 => [4]
+  [36, 36, 36, 40, 36]                 => []
+  [35, 35, 35, 40, 40, 40, 35]         => [4, 5, 6]
 
   // The end of a dip isn't a good week, even if the dip came too early to be an outage.
   [40, 40, 40, 10, 10, 40, 40]         => []
@@ -66,10 +72,27 @@ test fallen_weeks {
   [40, 40, 40, 40, 35, 40]             => [5]
   [40, 40, 40, 80, 40, 40]             => []
   [40, 40, 40, 40, 40, 10, 10, 30, 40] => [6, 7, 8]
+
+  // A week that drops back from good ones hasn't fallen, unless they outnumber the weeks before.
+  [35, 35, 35, 40, 40, 40, 35]         => []
+  [35, 35, 35, 40, 40, 40, 40, 35]     => [8]
+
+  // It has if the rates were rising all along, or if it's only as good as another week that fell.
+  [30, 30, 30, 30, 34, 37, 40, 43, 30] => [9]
+  [40, 10, 40, 10, 40, 10]             => [2, 4, 6]
 }
 
 test "two cohorts that come back from a bad week don't make a good one" {
   triangle =
     triangle_of(12, 1000, spot => if spot.week() == 8 and spot.cohort is 3 | 4 { 0 } else { 400 })
   expect Spells(triangle) == Spells {}
+}
+
+test "a week that's only as good as a bad first cohort has fallen" {
+  triangle = triangle_of(10, 1000, spot => {
+    usual = if spot.cohort == 0 { 200 } else { 400 }
+    if spot.week() == 4 { usual / 2 } else { usual }
+  })
+
+  expect Spells(triangle).falls == [calendar_week(4)]
 }
