@@ -95,6 +95,16 @@ test "nor do two that are close together, or begin a week later" {
   expect dips(tab_with(log)) == ["None found"]
 }
 
+test "a week between two good ones isn't an unattributed dip" {
+  log = fading_log(6, week => if week == 3 { 115 } else if week == 5 { 150 } else { 100 })
+  expect dips(tab_with(log)) == ["None found"]
+}
+
+test "nor is a good week that follows a better one" {
+  log = fading_log(8, week => if week == 5 { 250 } else if week == 7 { 120 } else { 100 })
+  expect dips(tab_with(log)) == ["None found"]
+}
+
 test "a bad week after two good ones is the only dip" {
   set_time_limit(120s)
   tab = tab_with(fading_log(20, week => if week == 15 { 50 } else { two_good_weeks(week) }))
