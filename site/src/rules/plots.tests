@@ -132,7 +132,7 @@ test "nor do more in a row, unless they outnumber the weeks before them" (
   expect blamed_weeks(triangle) == []
 }
 
-test "nor does one when there's chance in the returns" {
+test "a good week gets no week blamed when there's chance in the returns" {
   set_time_limit(120s)
   (good, percent) = (each(3..=6), each(120, 130, 140))
   var rng = random.new(good * percent)
@@ -144,6 +144,27 @@ test "nor does one when there's chance in the returns" {
     })
 
     expect blamed_weeks(triangle) == []
+  }
+}
+
+test "two good weeks leave no cell unattributed, on any date of a young log" {
+  set_time_limit(120s)
+  (aging, one) = (each(Aging.level, :settling, :steep), each(3..7))
+  other = each(one + 1..8)
+  for first in [115, 130, 250] {
+    for second in [120, 150, 250] {
+      for weeks in other + 1..10 {
+        triangle = alike(weeks, aging, index => if index == one {
+          first
+        } else if index == other {
+          second
+        } else {
+          100
+        })
+
+        expect diagnose(triangle).strays == []
+      }
+    }
   }
 }
 
