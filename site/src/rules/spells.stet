@@ -45,7 +45,7 @@ pub fn Spells.new(triangle: Triangle) -> Spells {
     }
 
     outage: List<Line> = if is_down { outage_from(triangle, week, ordinary, levels) } else { [] }
-    good = good_spell_from(triangle, week, ordinary)
+    good = good_spell_from(triangle, week, ordinary, spells.falls)
     if not outage.is_empty() {
       spells.falls += outage
       if outage.size > 1 { spells.outages += outage }
@@ -69,8 +69,7 @@ pub fn Spells.unusual_for(self, line: Line) -> List<Line> {
   claim every other in result { line.axis == :week and other.axis == :week and other != line }
 
   if line.axis != :week { return [] }
-  unusual = if @good.has(line) { @outages } else { @outages + @good }
-  unusual.filter(other => other != line)
+  (@outages + @good).filter(other => other != line)
 }
 
 // This is empty unless an outage begins in the week `first`.
@@ -108,14 +107,14 @@ fn outage_from(triangle: Triangle, first: Int, ordinary: [Int], levels: [Int]) -
 }
 
 // This is empty unless some good weeks begin with the week `first`.
-fn good_spell_from(triangle: Triangle, first: Int, ordinary: [Int]) -> List<Line> {
+fn good_spell_from(triangle: Triangle, first: Int, ordinary: [Int], falls: [Line]) -> List<Line> {
   claim every line in result { line.axis == :week }
 
   last = ordinary[ordinary.size - 1]
   step = changes(triangle, first, first - 1)
   is_a_rise = 2 * step.count(change => change.now.returned > change.before.returned) >= step.size
     and total(best_changes(triangle, first, last, ordinary)).is_clearly_up()
-  if not is_a_rise or is_end_of_dip(triangle, first, ordinary) { return [] }
+  if not is_a_rise or is_end_of_dip(triangle, first, ordinary, falls) { return [] }
 
   var spell: List<Line> = [calendar_week(first)]
   for week in first + 1..triangle.weeks() {
@@ -131,10 +130,16 @@ fn good_spell_from(triangle: Triangle, first: Int, ordinary: [Int]) -> List<Line
 }
 
 // Whether a rise only makes up for a fall in the last ordinary week.
-fn is_end_of_dip(triangle: Triangle, week: Int, ordinary: [Int]) -> Bool {
+fn is_end_of_dip(triangle: Triangle, week: Int, ordinary: [Int], falls: [Line]) -> Bool {
   [.., earlier, last] = ordinary else return false
-  has_dipped = is_fall(aged_changes(triangle, last, earlier, ordinary))
-    or total(changes(triangle, last, earlier)).is_clearly_down(percent: deep_percent)
+
+  // No cohort shows what age did in the second week, so there any deep fall is taken for a dip.
+  has_dipped = if last == ordinary[0] + 1 {
+    total(changes(triangle, last, earlier)).is_clearly_down(percent: deep_percent)
+  } else {
+    falls.has(calendar_week(last))
+  }
+
   has_dipped and not total(changes(triangle, week, earlier)).is_up()
 }
 
