@@ -40,7 +40,8 @@ pub fn Spells.new(triangle: Triangle) -> Spells {
     peers = levels + recent_weeks(week, launch, spells.falls)
     var is_down = has_fallen(triangle, week, ordinary)
     if is_down and peers.filter(peer => does_as_well(triangle, week, peer)).max() is some(since) {
-      spells.good += ordinary.filter(index => index > since).map(calendar_week)
+      better = ordinary.filter(index => index > since and does_better(triangle, index, since))
+      spells.good += better.map(calendar_week)
       is_down = false
     }
 

@@ -52,6 +52,7 @@ test good_weeks {
   // A milder rise, of over a tenth, is known only once returns drop back.
   [35, 35, 35, 40, 35]                 => [4]
   [36, 36, 36, 40, 36]                 => []
+  [36, 36, 36, 40, 35]                 => []
   [35, 35, 35, 40, 40, 40, 35]         => [4, 5, 6]
 
   // The end of a dip isn't a good week, even if the dip came too early to be an outage.
