@@ -106,6 +106,8 @@ fn aging_before(
 // Whether a week does as well as an earlier one, age for age. It has to be within a tenth in all,
 // and at most of the ages that have a rate in both.
 pub fn does_as_well(triangle: Triangle, week: Int, since: Int) -> Bool {
+  claim if is_no_worse(triangle, week, since) { result }
+
   ages = same_age_changes(triangle, week, since)
   not total(ages).is_down() and 2 * ages.count(change => change.is_down()) < ages.size
 }
@@ -115,6 +117,10 @@ pub fn does_better(triangle: Triangle, week: Int, since: Int) -> Bool {
 }
 
 fn same_age_changes(triangle: Triangle, week: Int, since: Int) -> List<Change> {
+  claim if is_no_worse(triangle, week, since) {
+    result.size > 0 and every change in result { change.now.returned >= change.before.returned }
+  }
+
   List
     .filled_by(since, index => index + 1)
     .filter_map(age => same_age_change_of(triangle, age, week, since))
@@ -142,4 +148,16 @@ pub spec fn has_a_lower_rate(triangle: Triangle, week: Int) -> Bool {
 // It shows a fall only if there was one.
 pub spec fn is_true_to(change: Change, triangle: Triangle, week: Int) -> Bool {
   change.now.returned >= change.before.returned or has_a_lower_rate(triangle, week)
+}
+
+// Both weeks have a rate at age 1, and at no age is the earlier week's the higher.
+pub spec fn is_no_worse(triangle: Triangle, week: Int, since: Int) -> Bool {
+  (triangle.cell(week - 1, 1)?.people else 0) > 0
+    and (triangle.cell(since - 1, 1)?.people else 0) > 0
+    and every age in 1..since + 1 {
+      if triangle.cell(week - age, age) is some(now)
+          and triangle.cell(since - age, age) is some(before) {
+        before.returned * now.people <= now.returned * before.people
+      }
+    }
 }

@@ -1,9 +1,9 @@
 // Decides whether each dip follows a cohort, an age or a calendar week.
-import ./change { Change, has_a_lower_rate }
+import ./change { Change, has_a_lower_rate, is_no_worse }
 import ./evidence { Evidence, Reading, are_different_cohorts, gather }
 import ./grid { Axis, Line, Spot, lies_on, lies_on_any }
 import ./small_cohorts { comparable, first_cohort, is_too_small }
-import ./spells { Spells }
+import ./spells { Spells, always_keeps_up, keeps_up }
 import ./triangle { Triangle }
 
 // The fewest low cells that a line needs. On a diagonal, each is a different cohort.
@@ -50,9 +50,11 @@ pub fn diagnose(counts: Triangle) -> Findings {
     if dip.line.axis == :week { outlasts_any_two_cohorts(dip) }
   }
 
-  // In a blamed week, some cohort's own rate is lower than it was.
+  // A blamed week is one that fell, so some cohort's own rate is lower than it was.
   claim every dip in result.dips {
-    if dip.line.axis == :week { has_a_lower_rate(compared, dip.line.index) }
+    if dip.line.axis == :week {
+      Spells(compared).falls.has(dip.line) and has_a_lower_rate(compared, dip.line.index)
+    }
   }
 
   // Nothing is blamed on made-up counts, a week that hasn't finished or a cohort that's too small.
@@ -105,7 +107,11 @@ pub proof fn steady_cohorts_blame_no_week(counts: Triangle) {
     every age in 1..counts.days / 7 - cohort { counts.cell(cohort, age) == counts.cell(cohort, 1) }
   }
 
-  claim every dip in diagnose(counts).dips { dip.line.axis != :week }
+  claim if diagnose(counts) returns findings {
+    every dip in findings.dips { dip.line.axis != :week }
+  }
+
+  prove every week: Int { not has_a_lower_rate(comparable(counts), week) }
 }
 
 // If all cohorts are alike, and the first two weeks with rates are ordinary, one or two good weeks
@@ -132,7 +138,25 @@ pub proof fn two_good_weeks_blame_no_week(counts: Triangle, launch: Size, one: I
     }
   }
 
-  claim every dip in diagnose(counts).dips { dip.line.axis != :week }
+  claim if diagnose(counts) returns findings {
+    every dip in findings.dips { dip.line.axis != :week }
+  }
+
+  spec compared = comparable(counts)
+  prove every week in launch + 2..weeks { keeps_up(compared, week, launch) } by {
+    spec since = if week - 1 != one and week - 1 != other {
+      week - 1
+    } else if week - 2 != one and week - 2 != other {
+      week - 2
+    } else {
+      week - 3
+    }
+
+    prove is_no_worse(compared, week, since)
+  }
+
+  prove always_keeps_up(compared, launch)
+  prove (first_cohort(compared) else launch) == launch
 }
 
 pub spec fn low_cells(dip: Evidence) -> Int {

@@ -46,6 +46,9 @@ pub fn comparable(counts: Triangle) -> Triangle {
 
 // The earliest cohort that has a rate.
 pub fn first_cohort(triangle: Triangle) -> Int? {
+  claim if result is some(first) { triangle.people_in(first) > 0 }
+  claim every cohort in 0..(result else triangle.weeks()) { triangle.people_in(cohort) == 0 }
+
   for cohort in 0..triangle.weeks() {
     if triangle.people_in(cohort) > 0 { return cohort }
   }
@@ -68,8 +71,9 @@ pub proof fn small_cohorts_change_no_finding(one: Triangle, other: Triangle, age
       and (one.at(spot) == other.at(spot) or is_too_small(one, spot.cohort))
   }
 
-  claim diagnose(one) == diagnose(other)
-  claim Trend(one, age, diagnose(one)).answer() == Trend(other, age, diagnose(other)).answer()
+  claim if diagnose(one) returns ours and diagnose(other) returns theirs {
+    ours == theirs and Trend(one, age, ours).answer() == Trend(other, age, theirs).answer()
+  }
 
   prove every cohort in 0..one.days / 7 {
     one.cell(cohort, 1)?.people == other.cell(cohort, 1)?.people

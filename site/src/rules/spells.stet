@@ -1,6 +1,6 @@
 // Follows the same cohorts from week to week, to find the calendar weeks that weren't ordinary.
 import ./change {
-  Change, aged_changes, changes, does_as_well, does_better, has_a_lower_rate, total,
+  Change, aged_changes, changes, does_as_well, does_better, has_a_lower_rate, is_no_worse, total,
 }
 import ./dips { several }
 import ./grid { Line }
@@ -27,19 +27,21 @@ pub type Spells {
 
 pub fn Spells.new(triangle: Triangle) -> Spells {
   claim every line in result.falls { has_a_lower_rate(triangle, line.index) }
+  claim result.falls.is_empty()
+    or (first_cohort(triangle) is some(launch) and not always_keeps_up(triangle, launch))
 
   var spells = Spells {}
   launch = first_cohort(triangle) else return spells
   var ordinary: List<Int> = [launch + 1], week = launch + 2
   while week < triangle.weeks() {
-    invariant every earlier in ordinary { earlier < week }
+    invariant every earlier in ordinary { launch < earlier < week }
     invariant every line in spells.falls { has_a_lower_rate(triangle, line.index) }
+    invariant if always_keeps_up(triangle, launch) { spells.falls.is_empty() }
 
     // Good weeks that are mild or early pass for ordinary, until returns drop back from them.
     levels = ordinary_levels(triangle, ordinary, spells.falls)
-    peers = levels + recent_weeks(week, launch, spells.falls)
     var is_down = has_fallen(triangle, week, ordinary)
-    if is_down and peers.filter(peer => does_as_well(triangle, week, peer)).max() is some(since) {
+    if is_down and latest_match(triangle, week, launch, levels, spells.falls) is some(since) {
       better = ordinary.filter(index => index > since and does_better(triangle, index, since))
       spells.good += better.map(calendar_week)
       is_down = false
@@ -62,6 +64,17 @@ pub fn Spells.new(triangle: Triangle) -> Spells {
   }
 
   spells
+}
+
+// The second week with rates is no worse than the first. Any later one is no worse than one of the
+// three before it, other than the first.
+pub spec fn keeps_up(triangle: Triangle, week: Int, launch: Int) -> Bool {
+  if week == launch + 2 { return is_no_worse(triangle, week, launch + 1) }
+  any since in max(launch + 2, week - 3)..week { is_no_worse(triangle, week, since) }
+}
+
+pub spec fn always_keeps_up(triangle: Triangle, launch: Int) -> Bool {
+  every week in launch + 2..triangle.days / 7 { keeps_up(triangle, week, launch) }
 }
 
 // The other weeks that can't say what's usual when this line is judged.
@@ -147,6 +160,8 @@ fn is_end_of_dip(triangle: Triangle, week: Int, ordinary: [Int], falls: [Line]) 
 // The weeks that show what's ordinary. That's the last ordinary week, and any that came just before
 // a step up, if the weeks since then could all have been good ones.
 fn ordinary_levels(triangle: Triangle, ordinary: [Int], falls: [Line]) -> List<Int> {
+  claim result.has(ordinary[ordinary.size - 1])
+
   last = ordinary[ordinary.size - 1]
   var levels: List<Int> = [last]
   for at in 1..ordinary.size {
@@ -166,12 +181,20 @@ fn ordinary_levels(triangle: Triangle, ordinary: [Int], falls: [Line]) -> List<I
   levels
 }
 
-// Two good weeks can't be all three of these, however they began. The first week that has rates is
-// left out, since it shows only one cohort.
-fn recent_weeks(week: Int, launch: Int, falls: [Line]) -> List<Int> {
-  [week - 1, week - 2, week - 3].filter(
+// The latest week that shows this one to be ordinary, since it does as well as that age for age.
+fn latest_match(triangle: Triangle, week: Int, launch: Int, levels: [Int], falls: [Line]) -> Int? {
+  claim if falls.is_empty()
+      and keeps_up(triangle, week, launch)
+      and (week > launch + 2 or levels.has(launch + 1)) {
+    result is not none
+  }
+
+  // Two good weeks can't be all three of these, however they began. The first week that has rates
+  // is left out, since it shows only one cohort.
+  recent = [week - 1, week - 2, week - 3].filter(
     earlier => earlier > launch + 1 and not falls.has(calendar_week(earlier))
   )
+  (levels + recent).filter(earlier => does_as_well(triangle, week, earlier)).max()
 }
 
 fn has_risen(triangle: Triangle, week: Int) -> Bool {
