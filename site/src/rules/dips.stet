@@ -3,7 +3,7 @@ import ./change { Change, has_a_lower_rate, is_no_worse }
 import ./evidence { Evidence, Reading, are_different_cohorts, gather }
 import ./grid { Axis, Line, Spot, lies_on, lies_on_any }
 import ./small_cohorts { comparable, first_cohort, is_too_small }
-import ./spells { Spells, always_keeps_up, keeps_up }
+import ./spells { Spells, keeps_up }
 import ./triangle { Triangle }
 
 // The fewest low cells that a line needs. On a diagonal, each is a different cohort.
@@ -142,6 +142,7 @@ pub proof fn two_good_weeks_blame_no_week(counts: Triangle, launch: Size, one: I
     every dip in findings.dips { dip.line.axis != :week }
   }
 
+  // One of the three weeks before any week is ordinary.
   spec compared = comparable(counts)
   prove every week in launch + 2..weeks { keeps_up(compared, week, launch) } by {
     spec since = if week - 1 != one and week - 1 != other {
@@ -155,7 +156,6 @@ pub proof fn two_good_weeks_blame_no_week(counts: Triangle, launch: Size, one: I
     prove is_no_worse(compared, week, since)
   }
 
-  prove always_keeps_up(compared, launch)
   prove (first_cohort(compared) else launch) == launch
 }
 

@@ -73,7 +73,7 @@ pub spec fn keeps_up(triangle: Triangle, week: Int, launch: Int) -> Bool {
   any since in max(launch + 2, week - 3)..week { is_no_worse(triangle, week, since) }
 }
 
-pub spec fn always_keeps_up(triangle: Triangle, launch: Int) -> Bool {
+spec fn always_keeps_up(triangle: Triangle, launch: Int) -> Bool {
   every week in launch + 2..triangle.days / 7 { keeps_up(triangle, week, launch) }
 }
 
