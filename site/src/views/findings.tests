@@ -173,6 +173,17 @@ test "the line about small cohorts fits a phone, and neither moves nor covers th
   expect tab.count(css("#too-small")) == 0 and tab.bounding_box(css(".workbench")).y == triangle.y
 }
 
+test "that line has room above and below it, at any width" {
+  set_time_limit(120s)
+  tab = tab_with(weekly_log(6, cohort => if cohort == 0 { 1 } else { 50 }, (_, _) => 40.0))
+  for width in [360, 760, 1440] {
+    tab.resize(width, 700)
+    (cards, line) = (tab.bounding_box(css(".findings")), tab.bounding_box(css("#too-small")))
+    expect line.y >= cards.y + cards.height + 8.0
+    expect line.y + line.height + 8.0 <= tab.bounding_box(css(".workbench")).y
+  }
+}
+
 test "a cohort of 20 isn't too small" {
   set_time_limit(120s)
   tab = tab_with(launch_after(20, 0.0))
