@@ -1,7 +1,7 @@
-.answers { position: relative; display: grid; grid-template-columns: minmax(19rem, 1fr) minmax(0, 3fr); gap: 12px; margin-bottom: 8px }
+.answers { position: relative; display: grid; grid-template-columns: minmax(19rem, 1fr) minmax(0, 3fr); gap: 12px; margin-bottom: 26px }
 
 /* This sits in the gap beneath the cards, so that it doesn't move the triangle either. */
-#too-small { position: absolute; top: 100%; padding: 1px 14px 0; white-space: nowrap }
+#too-small { position: absolute; top: calc(100% + 10px); padding-inline: 14px; color: var(--foreground); white-space: nowrap }
 
 /* The cards keep to one row of one height, so the triangle stays put as they come and go. */
 .findings { display: grid; grid-auto-flow: column; grid-auto-columns: minmax(13.5rem, 1fr); gap: 12px; overflow-x: auto }
