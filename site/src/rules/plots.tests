@@ -132,6 +132,29 @@ test "nor do more in a row, unless they outnumber the weeks before them" (
   expect blamed_weeks(triangle) == []
 }
 
+test "nor do two where nobody joins in some weeks" (
+  weeks: Weeks,
+  aging: Aging,
+  one: (Pick, Pick),
+  other: (Pick, Pick),
+  period: Pick,
+  gaps: List<Pick>,
+) {
+  set_time_limit(120s)
+  var percents = List.filled(weeks + 1, 100)
+  percents[3 + one.0 % 4] = 110 + one.1 % 40
+  percents[3 + other.0 % (weeks - 3)] = 110 + other.1
+  empty = List.filled_by(weeks, cohort => cohort).filter(cohort => cohort % (1 + period % 3) != 0)
+    + gaps.map(gap => 1 + gap % weeks)
+  expect blamed_weeks(alike(weeks, aging, index => percents[index]).emptied(empty)) == []
+}
+
+test "nor do two where people join every other week" {
+  triangle =
+    alike(20, :settling, index => if index == 4 { 150 } else if index == 5 { 135 } else { 100 })
+  expect blamed_weeks(triangle.emptied(List.filled_by(10, index => 2 * index + 1))) == []
+}
+
 test "a good week gets no week blamed when there's chance in the returns" {
   set_time_limit(120s)
   (good, percent) = (each(3..=6), each(120, 130, 140))
