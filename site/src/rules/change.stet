@@ -116,6 +116,13 @@ pub fn does_better(triangle: Triangle, week: Int, since: Int) -> Bool {
   total(same_age_changes(triangle, week, since)).is_up()
 }
 
+// Where nobody joins in some weeks, two weeks may have no age in common.
+pub fn share_an_age(triangle: Triangle, week: Int, since: Int) -> Bool {
+  claim if is_no_worse(triangle, week, since) { result }
+
+  not same_age_changes(triangle, week, since).is_empty()
+}
+
 fn same_age_changes(triangle: Triangle, week: Int, since: Int) -> List<Change> {
   claim if is_no_worse(triangle, week, since) {
     result.size > 0 and every change in result { change.now.returned >= change.before.returned }

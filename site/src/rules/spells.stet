@@ -1,6 +1,7 @@
 // Follows the same cohorts from week to week, to find the calendar weeks that weren't ordinary.
 import ./change {
-  Change, aged_changes, changes, does_as_well, does_better, has_a_lower_rate, is_no_worse, total,
+  Change, aged_changes, changes, does_as_well, does_better, has_a_lower_rate, is_no_worse,
+  share_an_age, total,
 }
 import ./dips { several }
 import ./grid { Line }
@@ -38,16 +39,21 @@ pub fn Spells.new(triangle: Triangle) -> Spells {
     invariant every line in spells.falls { has_a_lower_rate(triangle, line.index) }
     invariant if always_keeps_up(triangle, launch) { spells.falls.is_empty() }
 
+    // It takes two earlier weeks to show a fall, or one of the first two.
+    recent = recent_weeks(triangle, week, launch)
+    can_tell = recent.size > 1 or recent.any(earlier => earlier <= launch + 2)
+    var is_down = can_tell and has_fallen(triangle, week, ordinary)
+
     // Good weeks that are mild or early pass for ordinary, until returns drop back from them.
-    levels = ordinary_levels(triangle, ordinary, spells.falls)
-    var is_down = has_fallen(triangle, week, ordinary)
-    if is_down and latest_match(triangle, week, launch, levels, spells.falls) is some(since) {
+    steps = weeks_before_steps(triangle, ordinary, spells.falls)
+    peers = recent.filter(earlier => not spells.falls.has(calendar_week(earlier))) + steps
+    if is_down and latest_match(triangle, week, ordinary, peers) is some(since) {
       better = ordinary.filter(index => index > since and does_better(triangle, index, since))
       spells.good += better.map(calendar_week)
       is_down = false
     }
 
-    outage: List<Line> = if is_down { outage_from(triangle, week, ordinary, levels) } else { [] }
+    outage: List<Line> = if is_down { outage_from(triangle, week, ordinary, steps) } else { [] }
     good = good_spell_from(triangle, week, ordinary, spells.falls)
     if not outage.is_empty() {
       spells.falls += outage
@@ -87,7 +93,7 @@ pub fn Spells.unusual_for(self, line: Line) -> List<Line> {
 }
 
 // This is empty unless an outage begins in the week `first`.
-fn outage_from(triangle: Triangle, first: Int, ordinary: [Int], levels: [Int]) -> List<Line> {
+fn outage_from(triangle: Triangle, first: Int, ordinary: [Int], steps: [Int]) -> List<Line> {
   proved require every earlier in ordinary { earlier < first }
   claim every line in result {
     line.axis == :week and has_a_lower_rate(triangle, line.index)
@@ -108,7 +114,7 @@ fn outage_from(triangle: Triangle, first: Int, ordinary: [Int], levels: [Int]) -
   for week in first + 1..triangle.weeks() {
     if has_risen(triangle, week) { return outage }
     if not is_fall(best_changes(triangle, week, last, ordinary)) { break }
-    if levels.any(level => does_as_well(triangle, week, level)) { break }
+    if latest_match(triangle, week, ordinary, steps) is not none { break }
     outage.push(calendar_week(week))
   }
 
@@ -157,13 +163,10 @@ fn is_end_of_dip(triangle: Triangle, week: Int, ordinary: [Int], falls: [Line]) 
   has_dipped and not total(changes(triangle, week, earlier)).is_up()
 }
 
-// The weeks that show what's ordinary. That's the last ordinary week, and any that came just before
-// a step up, if the weeks since then could all have been good ones.
-fn ordinary_levels(triangle: Triangle, ordinary: [Int], falls: [Line]) -> List<Int> {
-  claim result.has(ordinary[ordinary.size - 1])
-
+// The ordinary weeks that came just before a step up, if all those since could have been good ones.
+fn weeks_before_steps(triangle: Triangle, ordinary: [Int], falls: [Line]) -> List<Int> {
   last = ordinary[ordinary.size - 1]
-  var levels: List<Int> = [last]
+  var weeks = List<Int>()
   for at in 1..ordinary.size {
     (before, first, length) = (ordinary[at - 1], ordinary[at], ordinary.size - at)
     if not does_better(triangle, first, before) { continue }
@@ -175,26 +178,39 @@ fn ordinary_levels(triangle: Triangle, ordinary: [Int], falls: [Line]) -> List<I
       and not does_better(triangle, first, ordinary[at - 2])
     is_too_long = length > first - ordinary[0]
     is_still_rising = length > 2 and does_better(triangle, last, first)
-    if not (is_recovery or is_too_long or is_still_rising) { levels.push(before) }
+    if not (is_recovery or is_too_long or is_still_rising) { weeks.push(before) }
   }
 
-  levels
+  weeks
 }
 
-// The latest week that shows this one to be ordinary, since it does as well as that age for age.
-fn latest_match(triangle: Triangle, week: Int, launch: Int, levels: [Int], falls: [Line]) -> Int? {
-  claim if falls.is_empty()
-      and keeps_up(triangle, week, launch)
-      and (week > launch + 2 or levels.has(launch + 1)) {
-    result is not none
+// The last three weeks that share an age with this one, which two good weeks can't all be. The
+// first week that has rates shows only one cohort, so it's left out if the second is there.
+fn recent_weeks(triangle: Triangle, week: Int, launch: Int) -> List<Int> {
+  claim if keeps_up(triangle, week, launch) {
+    any since in result { is_no_worse(triangle, week, since) }
   }
 
-  // Two good weeks can't be all three of these, however they began. The first week that has rates
-  // is left out, since it shows only one cohort.
-  recent = [week - 1, week - 2, week - 3].filter(
-    earlier => earlier > launch + 1 and not falls.has(calendar_week(earlier))
-  )
-  (levels + recent).filter(earlier => does_as_well(triangle, week, earlier)).max()
+  var recent = List<Int>()
+  for earlier in reverse launch + 1..week {
+    if recent.size == 3 or recent.has(launch + 2) { break }
+    if share_an_age(triangle, week, earlier) { recent.push(earlier) }
+  }
+
+  recent
+}
+
+// The latest week that this one does as well as, of the `others` and the last ordinary week that it
+// can be set against.
+fn latest_match(triangle: Triangle, week: Int, ordinary: [Int], others: [Int]) -> Int? {
+  claim if any since in others { is_no_worse(triangle, week, since) } { result is not none }
+
+  var peers: List<Int> = others
+  if ordinary.last_where(since => share_an_age(triangle, week, since)) is some(last) {
+    peers.push(last)
+  }
+
+  peers.filter(since => does_as_well(triangle, week, since)).max()
 }
 
 fn has_risen(triangle: Triangle, week: Int) -> Bool {
