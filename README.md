@@ -36,14 +36,16 @@ These must always hold:
 A dip's card sets cohorts against each other at the same age. To learn whether anyone changed, the page also follows the same cohorts from week to week, against the last ordinary week. It allows for age by cutting each cohort's earlier count by as much as the three cohorts before it lost between the same ages, in ordinary weeks. A clear rise or fall is one of 15% and three standard errors.
 
 - **A week is blamed only if its cohorts fell,** by over a tenth in all, and in several of them or most.
-- **Good weeks** begin with a clear rise, in which at least half of the cohorts are up on the week before, and last while returns are over a tenth up. They're only used as each other's neighbors when a week is judged, so the weeks round them aren't dips. They stay in the answer. If they last over three weeks and outnumber the ordinary weeks before them, they're a rise for good, and are ordinary.
+- **A week hasn't fallen if it does as well as before,** age for age: within a tenth in all, and at most ages. It's enough to match the last ordinary week, one of the last three weeks that didn't fall, or the week before a step up that may have been good weeks.
+- **Good weeks** begin with a clear rise, in which at least half of the cohorts are up on the week before, and last while returns are over a tenth up. Milder ones, of over a tenth, are recognized once returns drop back. They're never neighbors when a week is judged, so the weeks round them aren't dips. They stay in the answer. If they last over three weeks and outnumber the ordinary weeks before them, they're a rise for good, and are ordinary.
 - **An outage begins** with a clear fall, in several cohorts or most. Each of its weeks is set against the weeks before and after the outage, however long it is, and has its own card.
-- **It's over** in the first week when returns clearly rise from the week before, or are back within a tenth of the last ordinary week's. If they're still clearly down after a rise, another begins.
+- **It's over** in the first week when returns clearly rise from the week before, or are back within a tenth of the last ordinary week's, in the same cohorts or age for age. If they're still clearly down after a rise, another begins.
 - **The limit of that rule** is that a log can't tell an outage from a change for good. If all cohorts fall together and never come back, every week since is blamed and left out of the answer, however many there are.
 
-This must always hold:
+These must always hold:
 
 - If no cohort's rate ever changes, no calendar week is blamed.
+- If all cohorts are alike, and a log's first two weeks with rates are ordinary, one or two good weeks never get another week blamed.
 
 ## Cohorts that are too small
 
@@ -127,11 +129,12 @@ It's proved that:
 - A blamed week has at least three different cohorts that are low in that same finished week. They're most of the cohorts that can be compared, and together all of those are at least 15% short. The same goes for the cells of a blamed cohort or age.
 - No two cohorts account for a blamed week: whichever two are left out, the others are still 15% short together.
 - In a blamed week, some cohort has fewer returns than it had in an earlier one. So if no cohort's rate ever changes, no calendar week is blamed.
+- If all cohorts have the same rate at each age, except for better ones in one or two weeks after the first two with rates, no calendar week is blamed. That's for any cohort sizes and any effect of age, provided that every week since the first cohort has one that can be compared.
 - A blamed line is judged on every cell that can be compared, once each, whether it's low or healthy. A finished cell is left out only if it has nobody in it, is in a cohort that's too small, is on another blamed line, or lacks the neighbors to be judged by.
 - A cell's usual count is worked out as described, without the neighbors that are on other blamed lines or in the weeks that were found to be unusual. A cell is never low if its rate is as good as that of the remaining neighbors on either side.
 - A dip that's not attributed is a finished cell on no blamed line, at least 25% short.
 
-Finding the unusual weeks is only tested, on drawn outages, good weeks and steady falls. So is that a blamed week's cohorts fell by more than age explains. It's not proved that a blamed cohort or age really fell, only that it's below its usual counts, nor that a real dip is found. "Known limits" has some that are missed.
+Finding the unusual weeks is only tested, on drawn outages, good weeks and steady falls. So is that a blamed week's cohorts fell by more than age explains. It's also only tested that good weeks leave no dip unattributed, and that they get no week blamed when there's chance in the returns, when more than two come in a row, or when nobody joins in some weeks. It's not proved that a blamed cohort or age really fell, only that it's below its usual counts, nor that a real dip is found. "Known limits" has some that are missed.
 
 The standard errors and the first cohort's allowance are only tested. So is that the page finds what each story planted and no more, on four samples of each, counting everyone who opened the app.
 
@@ -186,6 +189,8 @@ Nothing about what's drawn is proved, nor that the page hands your choices to th
 - A line that's suspected and then cleared gives its cells back, and the rest are judged again. If that clears them all, the strongest that's a dip by itself is blamed.
 - What age does is poorly known until there are six ordinary weeks, and the last two are in a row. Till then an outage of over three weeks has to begin with a fall of 35%, or end with a clear rise. One that begins in the third week that has rates also has to end. None begins earlier. Just after an ordinary week that rose by over a tenth, it has to be 35% below the one before that.
 - Where no cohort shows what age does, an outage goes on while returns are over a tenth down as they stand, and good weeks go on until a clear fall. A rise that only makes up for a fall in the week before isn't a good week.
+- Age for age, a week is only set against weeks that have a rate at one of its ages. It takes two of those to show a fall, or one of the first two with rates. Once the second is among the last three, the first isn't counted with them, since it shows only one cohort.
+- A step up is one of over a tenth, age for age. The weeks since may have been good ones unless they only make up for a fall, outnumber the weeks before them, or are three or more and have risen by another tenth. If they may, an outage is also over when it's back within a tenth of the week before the step.
 - If a week is below its neighbors only because its cohorts always are, a cell of it is reported as not attributed only if it's also a quarter below its own week before.
 - So a dip has to stand out from its neighbors. A lasting drop at some age isn't called one, week 1 can't be blamed as an age, and within one plan or kind of first week a dip is often missed.
 - Newer users "stay longer" when the newer half of the cohorts is three standard errors above the older half at one age, and "leave sooner" when it's as far below. Blamed cohorts, blamed weeks and unattributed dips are left out of that comparison.
@@ -208,14 +213,16 @@ For a log:
 
 An example that begins with `?` is the end of an address. REVIEWS.md has logs for several of the others.
 
-- A log can't tell an outage from a change for good, so a fall in all cohorts that never ends is blamed week after week. So is the end of good weeks that were taken for ordinary: those that a log begins with, those that outnumber the weeks before them, and sometimes mild or very early ones, which can't be told from age.
-- An outage is missed if it begins in the first two weeks that have rates. A long one can be missed if it's shallow, early and not over, or if the cohorts also change steadily, since its weeks are then set against distant cohorts.
+- A log can't tell an outage from a change for good, so a fall in all cohorts that never ends is blamed week after week. So is the end of good weeks that were taken for ordinary: those that a log begins with, and those that outnumber the weeks before them.
+- Age for age only clears a week that's within a tenth. So mild or early good weeks can still get the weeks after them blamed if each cohort is clearly worse than the last, or, rarely, by chance in cohorts of a few hundred.
+- A week that's no worse than one of the last three isn't blamed. So a shallow outage can be missed if cohorts are improving fast, and an early one if the first cohorts were as bad.
+- An outage is missed if it begins in the first two weeks that have rates. It can be missed straight after early good weeks, or where rates rise with age, which passes for good weeks. A long one can be missed if it's shallow, early and not over, or if the cohorts also change steadily, since its weeks are then set against distant cohorts.
 - Soon after a rise for good, a week that only drops back to the old rates isn't a dip.
 - A dip that's several ages or cohorts wide is missed, or only partly blamed, and what's missed stays in the answer.
 - A week in which many cohorts fall isn't blamed unless they're most of them. Its card says "Only 18 cohorts fell sharply … That's too few to blame the week", without saying that it takes most.
 - A cohort of 20 is compared like any other. As the only neighbor of a large one it can make a dip that's not attributed, and a few such cohorts can be a whole half of the answer.
 - Within a small group, a week, a cohort or an age is occasionally blamed falsely, and its card is worded as firmly as any other. Chance gets a week blamed at `?story=false_alarm&sample=11&plan=team&start=wrote&days=84`, and one bad cell gets a cohort blamed at `?story=false_alarm&sample=8&plan=free&returning=wrote&days=84`. Stricter rules would miss real dips.
-- The foot of a rise can pass for a dip in the first cohort, as at `?sample=4&plan=free&days=105`. Never blaming that cohort would miss a bad launch.
+- The foot of a rise can pass for a dip in the first cohort, as at `?sample=4&plan=free&days=105`. Never blaming that cohort would miss a bad launch. Very good weeks can do the same to it in a young log, or leave a cell of it unattributed.
 - A dip's usual rate is rounded to whole people in each cell, which moves it by a few points in a cohort of ten.
 - A stray date can be up to 13 days late without being noticed. It can finish a week that has hardly begun, which is then blamed.
 - With the date wound back into a cohort's week of joining, its "People" under a kind of first week uses steps that hadn't happened yet. That changes no rate.

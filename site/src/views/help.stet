@@ -54,7 +54,9 @@ view Method() {
   </p>
   <p>
     "A week is blamed only if its cohorts fell below their own ordinary rates, allowing for age. "
-    "Unusually good weeks aren't used as its neighbors."
+    "It isn't a dip if they do as well, age for age, as cohorts did in the ordinary weeks before "
+    "it, to within a tenth. Unusually good weeks aren't used as its neighbors, but those that a log "
+    "begins with, or that outnumber the weeks before them, may pass for ordinary."
   </p>
   <p>
     "A sharp fall in the same cohorts begins an outage, whose weeks are set against those before "

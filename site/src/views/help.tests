@@ -6,6 +6,8 @@ test "the help gives the rule for dips, and lists the shortcuts" with test_tabs 
   expect tab.has_text(css("dialog"), "at least 3 of its cells") and tab.is_visible("Select by age")
   expect tab.has_text(css("dialog"), "It's over in the first week when returns clearly rise")
   expect tab.has_text(css("dialog"), "only if its cohorts fell below their own ordinary rates")
+  expect tab.has_text(css("dialog"), "It isn't a dip if they do as well, age for age")
+  expect tab.has_text(css("dialog"), "outnumber the weeks before them, may pass for ordinary")
   tab.click("Close")
   expect tab.count(css("dialog")) == 0
 }
