@@ -129,7 +129,7 @@ It's proved that:
 - A blamed week has at least three different cohorts that are low in that same finished week. They're most of the cohorts that can be compared, and together all of those are at least 15% short. The same goes for the cells of a blamed cohort or age.
 - No two cohorts account for a blamed week: whichever two are left out, the others are still 15% short together.
 - In a blamed week, some cohort has fewer returns than it had in an earlier one. So if no cohort's rate ever changes, no calendar week is blamed.
-- If all cohorts have the same rate at each age, except for better ones in one or two weeks after the first two with rates, no calendar week is blamed. That's for any cohort sizes and any effect of age, provided that every week since the first cohort has one that can be compared.
+- If all cohorts have the same rate at each age, except for better ones in one or two weeks after the first two with rates, no calendar week is blamed. That's for any cohort sizes and any effect of age, provided that no cohort after the first is empty or too small.
 - A blamed line is judged on every cell that can be compared, once each, whether it's low or healthy. A finished cell is left out only if it has nobody in it, is in a cohort that's too small, is on another blamed line, or lacks the neighbors to be judged by.
 - A cell's usual count is worked out as described, without the neighbors that are on other blamed lines or in the weeks that were found to be unusual. A cell is never low if its rate is as good as that of the remaining neighbors on either side.
 - A dip that's not attributed is a finished cell on no blamed line, at least 25% short.
