@@ -45,7 +45,12 @@ pub fn Spells.new(triangle: Triangle) -> Spells {
     var is_down = can_tell and has_fallen(triangle, week, ordinary)
 
     // Good weeks that are mild or early pass for ordinary, until returns drop back from them.
-    steps = weeks_before_steps(triangle, ordinary, spells.falls)
+    steps: List<Int> = if is_down {
+      weeks_before_steps(triangle, ordinary, spells.falls)
+    } else {
+      []
+    }
+
     peers = recent.filter(earlier => not spells.falls.has(calendar_week(earlier))) + steps
     if is_down and latest_match(triangle, week, ordinary, peers) is some(since) {
       better = ordinary.filter(index => index > since and does_better(triangle, index, since))
