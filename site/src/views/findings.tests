@@ -50,12 +50,13 @@ test "a bad week after a good one is still blamed" {
   expect tab.has_text(css(".finding.axis-week"), "10.0% returned, against 30.0%")
 }
 
-// Cohorts of 1,000 fade alike, and each calendar week has `percent(week)` of their ordinary rates.
-fn fading_log(weeks: Int, percent: fn(Int) -> Int) -> Text {
+// Cohorts fade alike, and each calendar week has `percent(week)` of their ordinary rates. The first
+// cohorts have the given `sizes`, and the rest have 1,000 people.
+fn fading_log(weeks: Int, percent: fn(Int) -> Int, sizes: [Int] = []) -> Text {
   ordinary = [40, 30, 25, 22, 20]
   weekly_log(
     weeks,
-    _ => 1000,
+    cohort => sizes.get(cohort) else 1000,
     (cohort, week) => {
       F64(ordinary[min(week - cohort, 5) - 1] * percent(week)) / 100.0
     },
@@ -126,6 +127,67 @@ test "so is an outage between two good weeks" {
   expect dips(tab) == ["Week of Mar 2", "Week of Mar 9", "Week of Mar 16", "Week of Mar 23"]
   expect tab.count(css(".finding.axis-week")) == 4
   expect_answer(tab, "No clear change", "23.8%", "22.0%")
+}
+
+// What the card of a blamed week says, when every cohort that it compares fell.
+fn all_fell(cohorts: Int, actual: Str, usual: Str) -> Text {
+  "{cohorts} of {cohorts} cohorts compared fell together: "
+    + "{actual} returned, against {usual} in nearby cohorts at the same ages."
+}
+
+fn captions(tab: BrowserTab) -> List<Text> { tab.texts(css(".findings .caption")) }
+
+test "both weeks of a shallow outage that begins in the third week with rates are blamed" {
+  set_time_limit(120s)
+  tab = tab_with(fading_log(12, week => if week is 3 | 4 { 80 } else { 100 }))
+  expect dips(tab) == ["Week of Jan 26", "Week of Feb 2"]
+  expect captions(tab) == [all_fell(3, "25.3%", "31.7%"), all_fell(4, "23.4%", "29.3%")]
+  expect_answer(tab, "No clear change", "22.0%", "22.0%")
+}
+
+test "an early bad week is blamed, and good weeks at a log's end stay in the answer" {
+  set_time_limit(120s)
+  tab = tab_with(fading_log(10, week => if week == 3 { 70 } else if week >= 8 { 150 } else { 100 }))
+  expect dips(tab) == ["Week of Jan 26"] and captions(tab) == [all_fell(3, "22.2%", "31.7%")]
+  expect_answer(tab, "Yes, they stay longer", "29.3%", "22.0%")
+}
+
+test "a bad week long after three mild good ones is the only dip" {
+  set_time_limit(120s)
+  log = fading_log(16, week => if 3 <= week <= 5 { 120 } else if week == 14 { 50 } else { 100 })
+  tab = tab_with(log)
+  expect dips(tab) == ["Week of Apr 13"] and captions(tab) == [all_fell(14, "11.3%", "22.6%")]
+  expect_answer(tab, "No clear change", "22.0%", "23.8%")
+}
+
+test "a bad week is blamed when testers come first, and the launch begins with good weeks" {
+  set_time_limit(120s)
+  log = fading_log(
+    12,
+    week => if week is 3 | 4 { 120 } else if week == 5 { 70 } else { 100 },
+    sizes: [1, 1],
+  )
+
+  tab = tab_with(log)
+  expect dips(tab) == ["Week of Feb 9"] and captions(tab) == [all_fell(3, "22.2%", "31.7%")]
+  expect tab.texts(css("#too-small"))
+    == ["2 cohorts are too small, so the findings leave them out."]
+  expect_answer(tab, "No clear change", "22.0%", "22.0%")
+}
+
+test "an outage after mild good weeks is blamed whole when people join only every third week" {
+  set_time_limit(120s)
+  log = fading_log(
+    16,
+    week => if 3 <= week <= 5 { 120 } else if 12 <= week <= 14 { 50 } else { 100 },
+    sizes: List.filled_by(16, cohort => if cohort % 3 == 0 { 1000 } else { 0 }),
+  )
+
+  tab = tab_with(log)
+  expect dips(tab) == ["Week of Mar 30", "Week of Apr 6", "Week of Apr 13"]
+  expect captions(tab).all(caption => caption.starts_with("4 of 4 cohorts compared fell together"))
+  expect captions(tab)[0] == all_fell(4, "10.6%", "21.3%")
+  expect tab.texts(css("#answer strong")) == ["Too early to say"]
 }
 
 test "the latest week isn't blamed because each cohort is worse than the one before" {
