@@ -1,5 +1,5 @@
 import test_tabs { BrowserTab, css, open_tab }
-import ./log/fixtures { choose_file, log_of, mondays }
+import ./log/fixtures { choose_file, log_of, mondays, tab_with }
 
 with test_tabs
 
@@ -71,8 +71,8 @@ fn tops_of_triangle(tab: BrowserTab) -> List<F64> {
 
 test "a log of any length fits each width, with long names and with no labels that overlap" {
   set_time_limit(240s)
-  (tab, name) = (open_tab("/"), "long_name_".repeat(8))
-  choose_file(tab, name, mondays(each(1, 12, 53) + 1).replace("Free", name))
+  name = "long_name_".repeat(8)
+  tab = tab_with(mondays(each(1, 12, 53) + 1).replace("Free", name), name: name)
   tab.click(css(".group", text: name))
   for width in [360, 760, 1440] {
     tab.resize(width, 700)
@@ -87,8 +87,7 @@ test "a log of any length fits each width, with long names and with no labels th
 
 test "the slider stays put as a log's date changes" {
   set_time_limit(120s)
-  tab = open_tab("/")
-  choose_file(tab, "spring.csv", mondays(22))
+  tab = tab_with(mondays(22))
   for width in [360, 1440] {
     tab.resize(width, 700)
     tab.type("Data through", "26")
@@ -161,15 +160,13 @@ test "the Tab key still reaches a triangle that's shorter than the last one" {
 }
 
 test "a log of one week has no cells, and a curve that's all unfinished" {
-  tab = open_tab("/")
-  choose_file(tab, "week.csv", mondays(2))
+  tab = tab_with(mondays(2))
   expect tab.count(css(".cell, circle[data-tip]")) == 0 and tab.is_visible("No rate yet")
   expect tab.attribute(css("#curve rect"), "width") == "100.00%"
 }
 
 test "a week that runs past the end of the year 9999 can be pointed at" {
-  tab = open_tab("/")
-  choose_file(tab, "far.csv", log_of(["u1,9999-12-20,joined,Pro", "u1,9999-12-31,opened,"]))
+  tab = tab_with(log_of(["u1,9999-12-20,joined,Pro", "u1,9999-12-31,opened,"]))
   tab.hover(css("#place_0_1"))
   expect tab.is_visible("Mon, Dec 27 to Sun, Jan 2")
 }

@@ -1,6 +1,6 @@
 import { open } from "node:fs/promises";
 
-// Writes the ticket's log of 53 cohorts, which each have `people` and return at 40%.
+// Writes a log of 53 cohorts, which each have `people` and return at 40%.
 export async function writeYearOf(people, path) {
   const dates = Array.from({ length: 54 }, (_, week) => new Date(Date.UTC(2026, 0, 5 + 7 * week)).toISOString().slice(0, 10));
   const file = await open(path, "w");

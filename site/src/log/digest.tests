@@ -65,7 +65,7 @@ test "53 cohorts are allowed, and no more" {
   expect refusal_of("{mondays(54)}u1,2026-01-13,opened,") == :too_many_cohorts(54)
 }
 
-// The rest is a slow, plain model, from the ticket's words. Day 0 is a Monday, and the days run
+// The rest is a slow, plain model, from README.md's rules. Day 0 is a Monday, and the days run
 // through the start of 1970, where day numbers change sign.
 const day_zero = "1969-12-15"
 const events = ["opened", "wrote", "imported", "invited", "shared"]

@@ -1,5 +1,5 @@
-// The tickets' logs, and a way to open one in the page.
-import test_tabs { BrowserTab, becomes_true, css }
+// Logs whose contents are known, and ways to open one in the page.
+import test_tabs { BrowserTab, becomes_true, css, open_tab }
 import time
 
 pub const headings = "user,date,event,plan"
@@ -98,4 +98,11 @@ pub fn start_reading(tab: BrowserTab, name: Str, bytes: [u8]) {
 pub fn choose_file(tab: BrowserTab, name: Str, bytes: [u8]) {
   start_reading(tab, name, bytes)
   expect becomes_true(10s, () => tab.count(css("#reading")) == 0)
+}
+
+// A new tab that shows this log.
+pub fn tab_with(log: Str, name: Str = "log.csv", address: Str = "/") -> BrowserTab {
+  tab = open_tab(address)
+  choose_file(tab, name, log)
+  tab
 }

@@ -1,4 +1,5 @@
 import test_tabs { BrowserTab, css, open_tab }
+import ../read_back { chosen_headings }
 
 with test_tabs
 
@@ -6,8 +7,6 @@ fn cell(cohort: Int, age: Int) -> Text { css("#place_{cohort}_{age}") }
 
 // How many finished cells are lit.
 fn lit(tab: BrowserTab) -> Int { tab.count(css(".cell.rate:not(.faded)")) }
-
-fn chosen_headings(tab: BrowserTab) -> List<Text> { tab.texts(css(".heading[aria-pressed=true]")) }
 
 fn start_drag(tab: BrowserTab, from: Str, to: Str) {
   tab.point_at(from, 5.0, 5.0)

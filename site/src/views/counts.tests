@@ -1,6 +1,6 @@
 import test_tabs { css, open_tab }
 import ../by_hand { census_of }
-import ../log/fixtures { choose_file, longer_march }
+import ../log/fixtures { longer_march, tab_with }
 
 with test_tabs
 
@@ -49,8 +49,7 @@ test "a download says what it counts, and follows the choices as they change" {
 }
 
 test "a log's download has the file's name, no sample, and the log's own name for the plan" {
-  tab = open_tab("/")
-  choose_file(tab, "march.csv", longer_march)
+  tab = tab_with(longer_march, name: "march.csv")
   for control in [css(".group", text: "Basic"), "See the counts", "Download CSV", "Close"] {
     tab.click(control)
   }
@@ -68,8 +67,7 @@ test "a log's download has the file's name, no sample, and the log's own name fo
 }
 
 test "a log's names can't add a column to a download, or run as a formula" {
-  tab = open_tab("/")
-  choose_file(tab, "march, final.csv", longer_march.replace("Basic", "=1+1"))
+  tab = tab_with(longer_march.replace("Basic", "=1+1"), name: "march, final.csv")
   for control in [css(".group", text: "=1+1"), "See the counts", "Download CSV"] {
     tab.click(control)
   }

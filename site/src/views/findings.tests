@@ -1,14 +1,8 @@
 // The cards that an analyst reads for logs whose story is known.
-import test_tabs { BrowserTab, css, open_tab }
-import ../log/fixtures { choose_file, weekly_log }
+import test_tabs { BrowserTab, css }
+import ../log/fixtures { tab_with, weekly_log }
 
 with test_tabs
-
-fn tab_with(log: Str) -> BrowserTab {
-  tab = open_tab("/")
-  choose_file(tab, "weekly.csv", log)
-  tab
-}
 
 fn dips(tab: BrowserTab) -> List<Text> { tab.texts(css(".findings strong")) }
 

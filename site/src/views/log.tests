@@ -1,15 +1,9 @@
 import test_tabs { BrowserTab, css, open_tab, wait }
 import ../log/fixtures {
-  as_spreadsheet, choose_file, log_of, longer_march, march, mondays, start_reading,
+  as_spreadsheet, choose_file, log_of, longer_march, march, mondays, start_reading, tab_with,
 }
 
 with test_tabs
-
-fn tab_with(log: Str, address: Str = "/") -> BrowserTab {
-  tab = open_tab(address)
-  choose_file(tab, "march.csv", log)
-  tab
-}
 
 fn last_day(tab: BrowserTab) -> Text { tab.texts(css(".timeline strong"))[0] }
 
@@ -17,7 +11,7 @@ const march_notice = "march.csv has 3 people. 3 rows were left out: 1 on the lat
   + "1 whose user has no “joined” row, and 1 dated before the user joined."
 
 test "a log that stops on a Sunday has no rate for that week" {
-  tab = tab_with(march)
+  tab = tab_with(march, name: "march.csv")
   expect last_day(tab) == "Sat, Mar 21, 2026" and tab.texts(css("#notice")) == [march_notice]
   expect tab.texts(css("tbody .name .heading, tbody .size"))
     == ["Mar 2", "2", "Mar 9", "1", "Mar 16", "0+"]
@@ -30,7 +24,7 @@ test "a log that stops on a Sunday has no rate for that week" {
 }
 
 test "a row on the next Monday finishes the week" {
-  tab = tab_with(longer_march)
+  tab = tab_with(longer_march, name: "march.csv")
   expect last_day(tab) == "Sun, Mar 22, 2026" and tab.texts(css("#notice")) == [march_notice]
   expect tab.texts(css("td .rate")) == ["100", "50", "100"]
   expect tab.texts(css("#selection .total, .counts"))
@@ -67,7 +61,7 @@ test "the rows' order, repeats and a spreadsheet's habits change nothing that's 
 
 test "the notice counts the rows left out for each reason" {
   extra = "u4,2026-03-13,opened,\nu3,2026-03-09,wrote,\nu3,2026-03-03,opened,"
-  expect tab_with(march + extra).texts(css("#notice")) == [
+  expect tab_with(march + extra, name: "march.csv").texts(css("#notice")) == [
     "march.csv has 3 people. 6 rows were left out: 1 on the latest date, "
       + "2 whose user has no “joined” row, and 3 dated before the user joined.",
   ]
@@ -133,7 +127,7 @@ test "the address follows the choices again once a story is shown" {
 
 test "a refused log changes nothing but the message" {
   set_time_limit(120s)
-  tab = tab_with(longer_march)
+  tab = tab_with(longer_march, name: "march.csv")
   (shown, plan) = each(("march.csv", "Basic"), ("A slow slide", "Team"))
   tab.type("Story", shown)
   narrow_down(tab, plan)
@@ -161,7 +155,7 @@ test "a refused log changes nothing but the message" {
 }
 
 test "a refusal goes when the same file is mended and opened again" {
-  tab = tab_with("{march}u5")
+  tab = tab_with("{march}u5", name: "march.csv")
   expect tab.count(css("#refusal")) == 1
   choose_file(tab, "march.csv", march)
   expect tab.texts(css("#log-messages")) == [march_notice]

@@ -1,7 +1,8 @@
 // The "Month 1" column, and the counts that pointing at it gives.
 import test_tabs { BrowserTab, css, open_tab }
 import ../by_hand { Census, census_of }
-import ../log/fixtures { april, choose_file }
+import ../log/fixtures { april, tab_with }
+import ../read_back { chosen_headings }
 import ../rules/people { Returning }
 
 with test_tabs
@@ -20,19 +21,11 @@ fn counts_at(tab: BrowserTab, selector: Str) -> Text {
   readout(tab)[1]
 }
 
-fn chosen_headings(tab: BrowserTab) -> List<Text> { tab.texts(css(".heading[aria-pressed=true]")) }
-
-fn april_tab() -> BrowserTab {
-  tab = open_tab("/")
-  choose_file(tab, "april.csv", april)
-  tab
-}
-
 // Nobody joined in the last four weeks.
 const april_column: List<Text> = ["75", "67", "100", "–", "–", "–", "–"]
 
 test "Month 1 comes after People, and gives who came back in any of weeks 1 to 4" {
-  tab = april_tab()
+  tab = tab_with(april)
   expect tab.texts(css(".timeline strong")) == ["Sun, Apr 12, 2026"]
   expect tab.texts(css("thead th"))[..4] == ["Joined", "People", "Month 1", "1"]
   expect column(tab) == april_column
@@ -45,23 +38,23 @@ test "Month 1 comes after People, and gives who came back in any of weeks 1 to 4
   expect counts_at(tab, overall) == "3 of 4 returned in weeks 1 to 4: 75.0%"
 }
 
-test "it follows what counts as returning" {
-  tab = april_tab()
+test "Month 1 follows what counts as returning" {
+  tab = tab_with(april)
   tab.click("Came on 3+ days")
   expect column(tab)[..3] == ["25", "0", "100"]
   tab.click("Wrote")
   expect column(tab)[..3] == ["25", "33", "0"]
 }
 
-test "it follows the chosen group, and a cohort with nobody in it has a dash" {
-  tab = april_tab()
+test "Month 1 follows the chosen group, and a cohort with nobody in it has a dash" {
+  tab = tab_with(april)
   tab.click(css(".group", text: "Basic"))
   expect column(tab)[..3] == ["50", "50", "–"]
   expect counts_at(tab, figure(1)) == "0 of 0 returned in weeks 1 to 4: –"
 }
 
 test "a cohort has no figure, and isn't among all cohorts, until its week 4 is over" {
-  tab = april_tab()
+  tab = tab_with(april)
   tab.type("Data through", "41")
   expect column(tab) == ["67", "67", "", "–", "–", "–", ""]
   expect tab.count(css(".month-figure.unfinished")) == 2
@@ -73,9 +66,9 @@ test "a cohort has no figure, and isn't among all cohorts, until its week 4 is o
   expect counts_at(tab, overall) == "No cohort has finished week 4."
 }
 
-test "a selection doesn't change it, and it selects nothing" {
+test "a selection doesn't change Month 1, and a click on a figure selects nothing" {
   set_time_limit(120s)
-  tab = april_tab()
+  tab = tab_with(april)
   tab.click("Week 2 after joining")
   expect column(tab) == april_column
   for tool in ["Cohorts", "Ages", "Calendar weeks"] {
@@ -90,7 +83,7 @@ test "a selection doesn't change it, and it selects nothing" {
 
 test "a tap gives a figure's counts, and neither that nor a drag from it selects" {
   set_time_limit(120s)
-  tab = april_tab()
+  tab = tab_with(april)
   tab.tap(css(figure(1)))
   expect readout(tab)[1] == "1 of 1 returned in weeks 1 to 4: 100.0%"
   tab.point_at(css(figure(0)), 20.0, 10.0)
@@ -101,7 +94,7 @@ test "a tap gives a figure's counts, and neither that nor a drag from it selects
 }
 
 test "the arrow keys reach the figures, and give their counts" {
-  tab = april_tab()
+  tab = tab_with(april)
   tab.focus("Mar 9 cohort")
   for (key, counts) in [("right", "1 of 1"), ("up", "2 of 3"), ("up", "3 of 4")] {
     tab.press(key)
@@ -110,7 +103,7 @@ test "the arrow keys reach the figures, and give their counts" {
   }
 }
 
-test "a story has its figures, and the same date and answer as before" {
+test "the first story has its known Month 1 figures, last day and answer" {
   tab = open_tab("/?story=busy&sample=1")
   for (cohort, percent, counts) in [
     (0, "35", "254 of 724"),
