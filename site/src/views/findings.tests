@@ -1,6 +1,7 @@
 // The cards that an analyst reads for logs whose story is known.
 import test_tabs { BrowserTab, css }
 import ../log/fixtures { tab_with, weekly_log }
+import ../rules/curves { Curve }
 
 with test_tabs
 
@@ -47,13 +48,10 @@ test "a bad week after a good one is still blamed" {
 // Cohorts fade alike, and each calendar week has `percent(week)` of their ordinary rates. The first
 // cohorts have the given `sizes`, and the rest have 1,000 people.
 fn fading_log(weeks: Int, percent: fn(Int) -> Int, sizes: [Int] = []) -> Text {
-  ordinary = [40, 30, 25, 22, 20]
   weekly_log(
     weeks,
     cohort => sizes.get(cohort) else 1000,
-    (cohort, week) => {
-      F64(ordinary[min(week - cohort, 5) - 1] * percent(week)) / 100.0
-    },
+    (cohort, week) => Curve.settling.returns_at(week - cohort, percent(week)) / 10.0,
   )
 }
 
