@@ -1,7 +1,7 @@
-// How dates, rates and lines are written, so that every part of the page writes them alike.
+// How dates, rates, lines and cells are written, so that every part of the page writes them alike.
 import time
 import zone
-import ./rules/grid { Axis, Line }
+import ./rules/grid { Axis, Line, Spot }
 import ./rules/places { Month }
 import ./rules/tally { Tally }
 import ./state/study
@@ -29,9 +29,13 @@ pub fn iso_day_name(day: Int) -> Text { "{time.Date.from_day_number(study.first_
 
 pub fn iso_week_name(week: Int) -> Text { iso_day_name(7 * week) }
 
+pub fn cohort_name(cohort: Int) -> Text { "{week_name(cohort)} cohort" }
+
+pub fn cell_name(spot: Spot) -> Text { "{cohort_name(spot.cohort)}, week {spot.age}" }
+
 pub fn line_name(line: Line) -> Text {
   match line.axis {
-    :cohort => "{week_name(line.index)} cohort"
+    :cohort => cohort_name(line.index)
     :age => "Week {line.index} after joining"
     :week => "Week of {week_name(line.index)}"
   }
@@ -40,7 +44,7 @@ pub fn line_name(line: Line) -> Text {
 pub fn month_name(month: Month) -> Text {
   match month {
     :overall => "All cohorts, month 1"
-    :cohort(cohort) => "{week_name(cohort)} cohort, month 1"
+    :cohort(cohort) => "{cohort_name(cohort)}, month 1"
   }
 }
 

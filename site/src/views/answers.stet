@@ -4,7 +4,7 @@ import ../rules/grid { Axis, Line }
 import ../rules/trend { Absence, Answer }
 import ../state/picking
 import ../state/study
-import ../wording { line_name, rate_text, week_name }
+import ../wording { cohort_name, line_name, rate_text }
 
 table headline(answer: Answer) -> Str {
   :longer             => "Yes, they stay longer"
@@ -84,7 +84,7 @@ view TrendAnswer() {
 
 fn explain_doubt(doubt: Absence) -> Text {
   rates = "{rate_text(doubt.newer)} against {rate_text(doubt.older)}"
-  "Without the {week_name(doubt.cohort)} cohort it's {rates}, which isn't enough to say so."
+  "Without the {cohort_name(doubt.cohort)} it's {rates}, which isn't enough to say so."
 }
 
 fn explain_dip(dip: Evidence) -> Text {

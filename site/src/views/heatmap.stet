@@ -5,7 +5,7 @@ import ../rules/places { Month, Place, heading_of, place_of }
 import ../rules/so_far
 import ../state/picking
 import ../state/study
-import ../wording { line_name, month_name, rate_text, short_rate_text, week_name }
+import ../wording { cell_name, line_name, month_name, rate_text, short_rate_text, week_name }
 import ./shading { heat_at }
 import ./target { Target }
 
@@ -135,7 +135,7 @@ view Cell(spot: Spot) {
       class.marked={@blamed_on is not none}
       class.below={@heat < 0.0}
       style.--heat={@heat.abs().round_to(2)}
-      aria-label="{week_name(spot.cohort)} cohort, week {spot.age}: {@spoken}"
+      aria-label="{cell_name(spot)}: {@spoken}"
     >
       if @tally is some(tally) { {short_rate_text(tally)} }
     </Target>

@@ -3,7 +3,7 @@ import icons { Icon }
 import widgets/dialog { Dialog }
 import ../sample/stories { Drift, Mishap }
 import ../state/study
-import ../wording { week_name }
+import ../wording { cohort_name, week_name }
 
 table tell_drift(drift: Drift) -> Str {
   :better => "Each cohort took to the app a little better than the last."
@@ -13,7 +13,7 @@ table tell_drift(drift: Drift) -> Str {
 
 fn tell_mishap(mishap: Mishap) -> Text {
   match mishap {
-    :giveaway(cohort) => "A giveaway doubled the {week_name(cohort)} cohort with prize hunters."
+    :giveaway(cohort) => "A giveaway doubled the {cohort_name(cohort)} with prize hunters."
     :paywall(age) => "A paywall turned most Free users away in week {age} after joining."
     :outage(week) => "An outage locked many people out in the week of {week_name(week)}."
     :holiday(week) => "Holidays kept people away in the week of {week_name(week)}, teams above all."

@@ -6,12 +6,12 @@ import ../rules/so_far
 import ../rules/tally { Tally }
 import ../state/picking
 import ../state/study
-import ../wording { day_name, line_name, month_name, no_rate_text, rate_text, week_name }
+import ../wording { cell_name, day_name, line_name, month_name, no_rate_text, rate_text }
 
 pub view Readout() {
   <div id="readout">
     if picking.pointed?.spot() is some(spot) {
-      <strong>"{week_name(spot.cohort)} cohort, week {spot.age}"</strong>
+      <strong>{cell_name(spot)}</strong>
       <p>{describe_cell(spot)}</p>
       <p class="caption">"{day_name(7 * spot.week())} to {day_name(7 * spot.week() + 6)}"</p>
     } else if picking.pointed?.month() is some(month) {

@@ -4,7 +4,7 @@ import ../rules/grid { Spot }
 import ../rules/trend { Half }
 import ../state/picking
 import ../state/study
-import ../wording { rate_text, week_name }
+import ../wording { cohort_name, rate_text, week_name }
 import ./chart { Chart, Dot, Legend, Level, Mark, Ring, Scale }
 
 live spots = study.counts.spots().filter(spot => spot.age == study.trend_age)
@@ -50,7 +50,7 @@ pub view TrendChart() {
       if not @left_out.is_empty() { <span class="left-out">"In a dip, so left out"</span> }
       if not @too_small.is_empty() { <span class="too-small">"Too small, so left out"</span> }
       if study.answer.doubt() is some(doubt) {
-        <span class="decisive">"The answer rests on the {week_name(doubt.cohort)} cohort"</span>
+        <span class="decisive">"The answer rests on the {cohort_name(doubt.cohort)}"</span>
       }
     </Legend>
     <p class="caption">
@@ -78,11 +78,7 @@ view Dots(shown: List<Spot>) {
   for spot in shown key spot.cohort {
     tally = study.counts.at(spot) else continue
     <g class.faded={not picking.selected.covers(spot)}>
-      <Dot
-        scale={@scale}
-        mark={Mark { slot: spot.cohort, tally }}
-        name="{week_name(spot.cohort)} cohort"
-      />
+      <Dot scale={@scale} mark={Mark { slot: spot.cohort, tally }} name={cohort_name(spot.cohort)}/>
     </g>
   }
 }
