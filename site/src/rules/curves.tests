@@ -2,12 +2,12 @@
 
 // Each curve has its own size of cohort.
 pub table Curve | people: Int {
-  half     | 600
-  fading   | 600
-  level    | 1000
-  settling | 1000
-  steep    | 1000
-  rising   | 1000
+  half          | 600
+  fading        | 600
+  level         | 1000
+  settling      | 1000
+  steep         | 1000
+  rising        | 1000
 }
 
 // How many of a cohort return at this age, in a week that has `percent` of the ordinary returns.

@@ -33,7 +33,7 @@ pub fn Summary.new(triangle: Triangle, selection: Selection) -> Summary {
   claim result.tally == triangle.combined(result.spots)
 
   claim is_curve_of(result.curve, triangle, result.spots)
-  claim result.headcount == people_in(triangle, result.spots)
+  claim result.headcount == people_counted_once(triangle, result.spots)
 
   // The benchmark has a million of each of the curve's people, at each age's overall rate.
   claim result.benchmark.people == result.curve.sum(point => 1_000_000 * point.tally.people)
@@ -92,7 +92,7 @@ fn curve_of(triangle: Triangle, spots: [Spot]) -> List<Point> {
 }
 
 fn headcount(triangle: Triangle, spots: [Spot]) -> Int {
-  claim result == people_in(triangle, spots)
+  claim result == people_counted_once(triangle, spots)
 
   var people = 0
   for cohort in 0..triangle.weeks() {
@@ -123,7 +123,7 @@ spec fn adds_up_its_age(point: Point, triangle: Triangle, spots: [Spot]) -> Bool
 }
 
 // Each cohort that has any of the spots counts once.
-pub spec fn people_in(triangle: Triangle, spots: [Spot]) -> Int {
+pub spec fn people_counted_once(triangle: Triangle, spots: [Spot]) -> Int {
   range_list(0, triangle.days / 7).sum(cohort => {
     if spots.any(spot => spot.cohort == cohort) {
       triangle.cell(cohort, 1)?.people else 0

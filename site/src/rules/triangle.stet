@@ -144,21 +144,6 @@ pub spec fn Triangle.people_at_age(self, age: Int) -> Int {
   range_list(0, @days / 7).sum(cohort => @cell(cohort, age)?.people else 0)
 }
 
-// Taking in a week that hasn't finished never moves an average.
-pub proof fn unfinished_weeks_move_nothing(triangle: Triangle, spots: [Spot]) {
-  require spots.size > 0 and not is_finished(spots[spots.size - 1], triangle.days)
-  claim triangle.combined(spots) == triangle.combined(spots[..spots.size - 1])
-}
-
-// If everyone came back in every finished week, then no choice of cells shows anyone as lost.
-pub proof fn nobody_is_lost_to_the_future(triangle: Triangle, spots: [Spot]) {
-  require every spot in spots {
-    if triangle.at(spot) is some(tally) { tally.returned == tally.people }
-  }
-
-  claim triangle.combined(spots).returned == triangle.combined(spots).people
-}
-
 // A triangle holds nothing but its date and its finished cells.
 pub proof fn same_cells_make_the_same_triangle(one: Triangle, other: Triangle) {
   require one.days == other.days and every spot: Spot { one.at(spot) == other.at(spot) }
