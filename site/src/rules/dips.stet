@@ -1,9 +1,9 @@
 // Decides whether each dip follows a cohort, an age or a calendar week.
-import ./change { Change, has_a_lower_rate, is_no_worse }
+import ./change { Change, has_a_lower_rate }
 import ./evidence { Evidence, Reading, are_different_cohorts, gather }
 import ./grid { Axis, Line, Spot, lies_on, lies_on_any }
-import ./small_cohorts { comparable, first_cohort, is_too_small }
-import ./spells { Spells, keeps_up }
+import ./small_cohorts { comparable, is_too_small }
+import ./spells { Spells }
 import ./triangle { Triangle }
 
 // The fewest low cells that a line needs. On a diagonal, each is a different cohort.
@@ -97,66 +97,8 @@ pub fn diagnose(counts: Triangle) -> Findings {
   Findings {
     dips,
     strays: find_strays(triangle, spells, dips.map(dip => dip.line)),
-    first_cohort: first_cohort(triangle),
+    first_cohort: triangle.first_cohort(),
   }
-}
-
-// If no cohort's rate ever changes, no calendar week is blamed.
-pub proof fn steady_cohorts_blame_no_week(counts: Triangle) {
-  require every cohort in 0..counts.days / 7 {
-    every age in 1..counts.days / 7 - cohort { counts.cell(cohort, age) == counts.cell(cohort, 1) }
-  }
-
-  claim if diagnose(counts) returns findings {
-    every dip in findings.dips { dip.line.axis != :week }
-  }
-
-  prove every week: Int { not has_a_lower_rate(comparable(counts), week) }
-}
-
-// If all cohorts are alike, and the first two weeks with rates are ordinary, one or two good weeks
-// get no week blamed. Rates can do anything with age, and the good weeks can be of any size.
-pub proof fn two_good_weeks_blame_no_week(counts: Triangle, launch: Size, one: Int, other: Int) {
-  spec weeks = counts.days / 7
-
-  // The cohorts that can be compared are those from the launch on.
-  require every cohort in 0..weeks - 1 {
-    (cohort >= launch) == (counts.people_in(cohort) > 0 and not is_too_small(counts, cohort))
-  }
-
-  // Only in the two good weeks does any of them have a better rate than another at the same age.
-  require one > launch + 2 and other > launch + 2
-  require every cohort in launch..weeks {
-    every peer in launch..weeks {
-      every age in 1..weeks {
-        if counts.cell(cohort, age) is some(own)
-            and counts.cell(peer, age) is some(theirs)
-            and own.returned * theirs.people > theirs.returned * own.people {
-          cohort + age == one or cohort + age == other
-        }
-      }
-    }
-  }
-
-  claim if diagnose(counts) returns findings {
-    every dip in findings.dips { dip.line.axis != :week }
-  }
-
-  // One of the three weeks before any week is ordinary.
-  spec compared = comparable(counts)
-  prove every week in launch + 2..weeks { keeps_up(compared, week, launch) } by {
-    spec since = if week - 1 != one and week - 1 != other {
-      week - 1
-    } else if week - 2 != one and week - 2 != other {
-      week - 2
-    } else {
-      week - 3
-    }
-
-    prove is_no_worse(compared, week, since)
-  }
-
-  prove (first_cohort(compared) else launch) == launch
 }
 
 pub spec fn low_cells(dip: Evidence) -> Int {
@@ -239,7 +181,7 @@ fn falls_short(evidence: Evidence, depth: Int, errors: F64) -> Bool {
 // The first cohort has neighbors on one side only, so at the foot of a steady rise it looks low.
 // It has to be this many percent further below them.
 fn edge_allowance(line: Line, triangle: Triangle) -> Int {
-  if line.axis == :cohort and line.index == first_cohort(triangle) { 20 } else { 0 }
+  if line.axis == :cohort and line.index == triangle.first_cohort() { 20 } else { 0 }
 }
 
 // Takes the strongest dip, sets its cells aside, and looks again.

@@ -1,3 +1,4 @@
+import ./dips { diagnose }
 import ./fixtures { cohort_of }
 
 fn small_among(sizes: [Int]) -> List<Int> {

@@ -5,7 +5,6 @@ import ./change {
 }
 import ./dips { several }
 import ./grid { Line }
-import ./small_cohorts { first_cohort }
 import ./triangle { Triangle }
 
 // What age does to a rate is poorly known until there are this many ordinary weeks, and the last
@@ -29,10 +28,10 @@ pub type Spells {
 pub fn Spells.new(triangle: Triangle) -> Spells {
   claim every line in result.falls { has_a_lower_rate(triangle, line.index) }
   claim result.falls.is_empty()
-    or (first_cohort(triangle) is some(launch) and not always_keeps_up(triangle, launch))
+    or (triangle.first_cohort() is some(launch) and not always_keeps_up(triangle, launch))
 
   var spells = Spells {}
-  launch = first_cohort(triangle) else return spells
+  launch = triangle.first_cohort() else return spells
   var ordinary: List<Int> = [launch + 1], week = launch + 2
   while week < triangle.weeks() {
     invariant every earlier in ordinary { launch < earlier < week }

@@ -79,6 +79,18 @@ pub fn Triangle.people_in(self, cohort: Int) -> Int {
   @at(Spot { cohort, age: 1 })?.people else 0
 }
 
+// The earliest cohort that has a rate.
+pub fn Triangle.first_cohort(self) -> Int? {
+  claim if result is some(first) { @people_in(first) > 0 }
+  claim every cohort in 0..(result else @weeks()) { @people_in(cohort) == 0 }
+
+  for cohort in 0..@weeks() {
+    if @people_in(cohort) > 0 { return cohort }
+  }
+
+  none
+}
+
 // The same triangle, as if nobody had joined in these cohorts.
 pub fn Triangle.emptied(self, cohorts: [Int]) -> Triangle {
   claim result.days == @days

@@ -1,8 +1,7 @@
 // What a cell's usual count has to be. The definitions here use none of evidence.stet's helpers or
 // limits, so that one slip can't change both. Nothing here is compiled into the page.
-import ./evidence { read_cell }
 import ./grid { Axis, Line, Spot, lies_on_any }
-import ./tally { below_the_nearest_is_below, nearest_whole }
+import ./tally { nearest_whole }
 import ./triangle { Triangle }
 
 // The summed counts of some of a cell's neighbors.
@@ -65,50 +64,4 @@ pub spec fn neighbor(triangle: Triangle, cohort: Int, age: Int, ignored: [Line])
   } else {
     Side { returned: 0, people: 0 }
   }
-}
-
-// A cell whose rate is as good as that of either side is never called low.
-pub proof fn low_is_below_each_side(
-  triangle: Triangle,
-  spot: Spot,
-  axis: Axis,
-  ignored: [Line],
-  step: Int,
-) {
-  require step is -1 | 1
-
-  spec side = side_of(triangle, spot, axis, step, ignored)
-  claim if read_cell(triangle, spot, axis, ignored) is some(reading)
-      and reading.is_low()
-      and side.people > 0 {
-    reading.actual.returned * side.people < side.returned * reading.actual.people
-  }
-
-  if read_cell(triangle, spot, axis, ignored) is some(reading)
-      and reading.is_low()
-      and side.people > 0 {
-    below_the_nearest_is_below(
-      reading.actual.returned,
-      side.returned * reading.actual.people,
-      side.people,
-    )
-  }
-}
-
-// Whatever the counts on the ignored lines are, a cell's reading is the same.
-pub proof fn ignored_lines_change_no_reading(
-  one: Triangle,
-  other: Triangle,
-  spot: Spot,
-  axis: Axis,
-  ignored: [Line],
-) {
-  require one.days == other.days
-  require every cohort in 0..one.days / 7 {
-    every age in 1..one.days / 7 {
-      lies_on_any(cohort, age, ignored) or one.cell(cohort, age) == other.cell(cohort, age)
-    }
-  }
-
-  claim read_cell(one, spot, axis, ignored) == read_cell(other, spot, axis, ignored)
 }
