@@ -1,41 +1,15 @@
 // How two calendar weeks compare, in the same cohorts or at the same ages. A dip's evidence sets
 // cohorts against each other, so it can't say whether any of them changed.
+import ./comparison { Comparison, total }
 import ./grid { Spot }
-import ./tally { Tally, pool }
+import ./tally { Tally }
 import ./triangle { Triangle }
 
 // How many earlier cohorts show what age does to a rate.
 const guides = 3
 
-// How far apart two rates are when they clearly differ.
-const clear_percent = 15
-const clear_errors = 3.0
-
-// The returns of one cohort, or at one age, in one week and in an earlier one.
-pub data Change { now: Tally, before: Tally }
-
-pub fn Change.is_down(self) -> Bool { 10 * @now.returned < 9 * @before.returned }
-
-pub fn Change.is_up(self) -> Bool { @reversed().is_down() }
-
-pub fn Change.is_clearly_down(self, percent: Int = clear_percent) -> Bool {
-  100 * @now.returned <= (100 - percent) * @before.returned
-    and @before.errors_above(@now) >= clear_errors
-}
-
-pub fn Change.is_clearly_up(self) -> Bool { @reversed().is_clearly_down() }
-
-fn Change.reversed(self) -> Change { Change { now: @before, before: @now } }
-
-pub fn total(changes: [Change]) -> Change {
-  Change {
-    now: pool(changes.map(change => change.now)),
-    before: pool(changes.map(change => change.before)),
-  }
-}
-
 // There's one for each cohort that has a rate in both weeks.
-pub fn changes(triangle: Triangle, week: Int, since: Int) -> List<Change> {
+pub fn changes(triangle: Triangle, week: Int, since: Int) -> List<Comparison> {
   claim if since < week {
     every change in result { is_true_to(change, triangle, week) }
   }
@@ -45,18 +19,23 @@ pub fn changes(triangle: Triangle, week: Int, since: Int) -> List<Change> {
     .filter_map(cohort => change_of(triangle, cohort, week, since))
 }
 
-fn change_of(triangle: Triangle, cohort: Int, week: Int, since: Int) -> Change? {
+fn change_of(triangle: Triangle, cohort: Int, week: Int, since: Int) -> Comparison? {
   claim if result is some(change) and since < week { is_true_to(change, triangle, week) }
 
   now = try triangle.at(Spot { cohort, age: week - cohort })
   before = try triangle.at(Spot { cohort, age: since - cohort })
   if now.people == 0 { return none }
-  Change { now, before }
+  Comparison { actual: now, expected: before }
 }
 
 // Rates fall with age anyway. So here each cohort's earlier count is cut by as much as the cohorts
 // before it lost between the same ages, in `ordinary` weeks. One with none to go by is left out.
-pub fn aged_changes(triangle: Triangle, week: Int, since: Int, ordinary: [Int]) -> List<Change> {
+pub fn aged_changes(
+  triangle: Triangle,
+  week: Int,
+  since: Int,
+  ordinary: [Int],
+) -> List<Comparison> {
   claim if since < week {
     every change in result { is_true_to(change, triangle, week) }
   }
@@ -72,15 +51,15 @@ fn aged_change_of(
   week: Int,
   since: Int,
   ordinary: [Int],
-) -> Change? {
+) -> Comparison? {
   claim if result is some(change) and since < week { is_true_to(change, triangle, week) }
 
   change = try change_of(triangle, cohort, week, since)
   aging = try aging_before(triangle, cohort, week, since, ordinary)
-  if aging.now.returned >= aging.before.returned { return change }
-  kept = Tally { returned: aging.now.returned, people: aging.before.returned }
-  before = Tally { ..change.before, returned: kept.scaled_to(change.before.returned).returned }
-  Change { now: change.now, before }
+  if aging.actual.returned >= aging.expected.returned { return change }
+  kept = Tally { returned: aging.actual.returned, people: aging.expected.returned }
+  before = Tally { ..change.expected, returned: kept.scaled_to(change.expected.returned).returned }
+  Comparison { ..change, expected: before }
 }
 
 fn aging_before(
@@ -89,8 +68,8 @@ fn aging_before(
   week: Int,
   since: Int,
   ordinary: [Int],
-) -> Change? {
-  var found = List<Change>()
+) -> Comparison? {
+  var found = List<Comparison>()
   for gap in 1..=cohort {
     if found.size == guides { break }
     if not ordinary.has(week - gap) or not ordinary.has(since - gap) { continue }
@@ -109,11 +88,11 @@ pub fn does_as_well(triangle: Triangle, week: Int, since: Int) -> Bool {
   claim if is_no_worse(triangle, week, since) { result }
 
   ages = same_age_changes(triangle, week, since)
-  not total(ages).is_down() and 2 * ages.count(change => change.is_down()) < ages.size
+  not total(ages).is_low() and 2 * ages.count(change => change.is_low()) < ages.size
 }
 
 pub fn does_better(triangle: Triangle, week: Int, since: Int) -> Bool {
-  total(same_age_changes(triangle, week, since)).is_up()
+  total(same_age_changes(triangle, week, since)).is_high()
 }
 
 // Where nobody joins in some weeks, two weeks may have no age in common.
@@ -123,9 +102,10 @@ pub fn share_an_age(triangle: Triangle, week: Int, since: Int) -> Bool {
   not same_age_changes(triangle, week, since).is_empty()
 }
 
-fn same_age_changes(triangle: Triangle, week: Int, since: Int) -> List<Change> {
+fn same_age_changes(triangle: Triangle, week: Int, since: Int) -> List<Comparison> {
   claim if is_no_worse(triangle, week, since) {
-    result.size > 0 and every change in result { change.now.returned >= change.before.returned }
+    result.size > 0
+      and every change in result { change.actual.returned >= change.expected.returned }
   }
 
   List
@@ -134,11 +114,11 @@ fn same_age_changes(triangle: Triangle, week: Int, since: Int) -> List<Change> {
 }
 
 // These are different people, so the earlier count is scaled to the later cohort's size.
-fn same_age_change_of(triangle: Triangle, age: Int, week: Int, since: Int) -> Change? {
+fn same_age_change_of(triangle: Triangle, age: Int, week: Int, since: Int) -> Comparison? {
   now = try triangle.at(Spot { cohort: week - age, age })
   before = try triangle.at(Spot { cohort: since - age, age })
   if now.people == 0 or before.people == 0 { return none }
-  Change { now, before: before.scaled_to(now.people) }
+  Comparison { actual: now, expected: before.scaled_to(now.people) }
 }
 
 // Some cohort has fewer returns in this week than it had in an earlier one.
@@ -153,8 +133,8 @@ pub spec fn has_a_lower_rate(triangle: Triangle, week: Int) -> Bool {
 }
 
 // It shows a fall only if there was one.
-pub spec fn is_true_to(change: Change, triangle: Triangle, week: Int) -> Bool {
-  change.now.returned >= change.before.returned or has_a_lower_rate(triangle, week)
+pub spec fn is_true_to(change: Comparison, triangle: Triangle, week: Int) -> Bool {
+  change.actual.returned >= change.expected.returned or has_a_lower_rate(triangle, week)
 }
 
 // Both weeks have a rate at age 1, and at no age is the earlier week's the higher.

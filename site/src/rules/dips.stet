@@ -1,25 +1,14 @@
 // Decides whether each dip follows a cohort, an age or a calendar week.
-import ./change { Change, has_a_lower_rate }
+import ./change { has_a_lower_rate }
+import ./comparison { Comparison, Margin }
 import ./evidence { Evidence, Reading, are_different_cohorts, gather }
 import ./grid { Axis, Line, Spot, lies_on, lies_on_any }
 import ./small_cohorts { comparable, is_too_small }
 import ./spells { Spells }
+import ./thresholds {
+  cell_margin, cell_slump, first_cohort_allowance, line_margin, rest_margin, several,
+}
 import ./triangle { Triangle }
-
-// The fewest low cells that a line needs. On a diagonal, each is a different cohort.
-pub const several = 3
-
-// How many standard errors put a line, and a cell by itself, beyond chance. A cell needs more
-// because there are so many more cells to be unlucky.
-const line_errors = 3.0
-const cell_errors = 3.5
-
-// A week without two of its cohorts needs fewer, since the rest only have to bear those two out.
-const rest_errors = 1.5
-
-// What percent of the usual returns have to be missing.
-pub const line_depth = 15
-const cell_depth = 25
 
 pub data Findings {
   dips: List<Evidence>,
@@ -147,7 +136,7 @@ fn stands_out(evidence: Evidence, triangle: Triangle) -> Bool {
   low = evidence.low_count()
   is_widespread = low >= several and 2 * low > evidence.readings.size
   is_widespread
-    and falls_short(evidence, line_depth + edge_allowance(evidence.line, triangle), line_errors)
+    and falls_short(evidence, margin_for(evidence.line, line_margin, triangle))
     and (evidence.line.axis != :week or falls_short_without_any_two(evidence))
 }
 
@@ -161,27 +150,23 @@ fn falls_short_without_any_two(week: Evidence) -> Bool {
         reading => reading.spot.cohort != one.spot.cohort
           and reading.spot.cohort != other.spot.cohort
       )
-      if not falls_short(Evidence { line: week.line, readings: rest }, line_depth, rest_errors) {
-        return false
-      }
+      if not falls_short(Evidence { line: week.line, readings: rest }, rest_margin) { return false }
     }
   }
 
   true
 }
 
-fn falls_short(evidence: Evidence, depth: Int, errors: F64) -> Bool {
-  is_deep = 100 * evidence.missing() >= depth * evidence.usual().returned
-
+fn falls_short(evidence: Evidence, margin: Margin) -> Bool {
   // A cohort's cells are the same people again and again, so they're only worth one cell.
   repeats = if evidence.line.axis == :cohort { evidence.readings.size } else { 1 }
-  is_deep and evidence.strength() >= errors * F64(repeats).sqrt()
+  errors = margin.errors * F64(repeats).sqrt()
+  evidence.against_usual().falls_short_by(Margin { ..margin, errors })
 }
 
-// The first cohort has neighbors on one side only, so at the foot of a steady rise it looks low.
-// It has to be this many percent further below them.
-fn edge_allowance(line: Line, triangle: Triangle) -> Int {
-  if line.axis == :cohort and line.index == triangle.first_cohort() { 20 } else { 0 }
+fn margin_for(line: Line, margin: Margin, triangle: Triangle) -> Margin {
+  if line.axis != :cohort or line.index != triangle.first_cohort() { return margin }
+  Margin { ..margin, percent: margin.percent + first_cohort_allowance }
 }
 
 // Takes the strongest dip, sets its cells aside, and looks again.
@@ -290,13 +275,12 @@ fn strays_in(triangle: Triangle, spells: Spells, line: Line, blamed: [Line]) -> 
 
 fn has_slumped(reading: Reading, triangle: Triangle) -> Bool {
   before = triangle.at(Spot { ..reading.spot, age: reading.spot.age - 1 }) else return false
-  Change { now: reading.actual, before }.is_clearly_down(percent: cell_depth)
+  Comparison { actual: reading.actual, expected: before }.falls_short_by(cell_slump)
 }
 
 fn is_stray(reading: Reading, triangle: Triangle) -> Bool {
   claim if result { 4 * reading.actual.returned <= 3 * reading.usual.returned }
 
-  depth = cell_depth + edge_allowance(reading.spot.line(:cohort), triangle)
-  is_deep = 100 * reading.actual.returned <= (100 - depth) * reading.usual.returned
-  is_deep and reading.usual.errors_above(reading.actual) >= cell_errors
+  margin = margin_for(reading.spot.line(:cohort), cell_margin, triangle)
+  reading.against_usual().falls_short_by(margin)
 }

@@ -1,4 +1,5 @@
 // Whether a cell, or a line of cells, is lower than the cells round it.
+import ./comparison { Comparison }
 import ./grid { Axis, Line, Spot, lies_on }
 import ./tally { Tally, pool }
 import ./triangle { Triangle }
@@ -12,11 +13,15 @@ pub type Reading { pub readonly spot: Spot, pub readonly actual: Tally, pub read
   // A cell with nobody in it is neither low nor healthy, so it's never evidence.
   claim @actual.people > 0
 
+pub fn Reading.against_usual(self) -> Comparison {
+  Comparison { actual: @actual, expected: @usual }
+}
+
 // A cell is low if it's more than a tenth short of the usual.
 pub fn Reading.is_low(self) -> Bool {
   claim result == (10 * (@usual.returned - @actual.returned) > @usual.returned)
 
-  10 * @actual.returned < 9 * @usual.returned
+  @against_usual().is_low()
 }
 
 // How much of the usual count returned, up to all of it.
@@ -199,8 +204,9 @@ pub fn Evidence.usual(self) -> Tally {
 
 pub fn Evidence.low_count(self) -> Int { @readings.count(reading => reading.is_low()) }
 
-// How many fewer returns there were than usual.
-pub fn Evidence.missing(self) -> Int { @usual().returned - @actual().returned }
+pub fn Evidence.against_usual(self) -> Comparison {
+  Comparison { actual: @actual(), expected: @usual() }
+}
 
 // How many standard errors the cells are below the usual, if each had different people.
-pub fn Evidence.strength(self) -> F64 { @usual().errors_above(@actual()) }
+pub fn Evidence.strength(self) -> F64 { @against_usual().errors_short() }

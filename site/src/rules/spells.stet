@@ -1,17 +1,16 @@
 // Follows the same cohorts from week to week, to find the calendar weeks that weren't ordinary.
 import ./change {
-  Change, aged_changes, changes, does_as_well, does_better, has_a_lower_rate, is_no_worse,
-  share_an_age, total,
+  aged_changes, changes, does_as_well, does_better, has_a_lower_rate, is_no_worse, share_an_age,
 }
-import ./dips { several }
+import ./comparison { Comparison, total }
 import ./grid { Line }
+import ./thresholds { clear_change, deep_fall, several }
 import ./triangle { Triangle }
 
 // What age does to a rate is poorly known until there are this many ordinary weeks, and the last
 // two are in a row. Till then an outage has to be brief, begin with a deep fall or end with a clear
 // rise.
 const settled_weeks = 6
-const deep_percent = 35
 
 // A spell of up to this many weeks is believed however few ordinary ones came before it.
 const brief_weeks = 3
@@ -105,14 +104,13 @@ fn outage_from(triangle: Triangle, first: Int, ordinary: [Int], steps: [Int]) ->
 
   // A fall just after a rise may only be the end of it, unless it goes far below the week before.
   [.., earlier, last] = ordinary else return []
-  if total(changes(triangle, last, earlier)).is_up()
-      and not total(best_changes(triangle, first, earlier, ordinary))
-        .is_clearly_down(percent: deep_percent) {
+  if total(changes(triangle, last, earlier)).is_high()
+      and not total(best_changes(triangle, first, earlier, ordinary)).falls_short_by(deep_fall) {
     return []
   }
 
   fall = aged_changes(triangle, first, last, ordinary)
-  if not is_fall(fall) or not total(fall).is_clearly_down() { return [] }
+  if not is_fall(fall) or not total(fall).falls_short_by(clear_change) { return [] }
 
   var outage: List<Line> = [calendar_week(first)]
   for week in first + 1..triangle.weeks() {
@@ -126,7 +124,7 @@ fn outage_from(triangle: Triangle, first: Int, ordinary: [Int], steps: [Int]) ->
   if first + outage.size == triangle.weeks() and ordinary.size < several { return [] }
 
   is_settled = ordinary.size >= settled_weeks and last == earlier + 1
-  is_deep = total(fall).is_clearly_down(percent: deep_percent)
+  is_deep = total(fall).falls_short_by(deep_fall)
   if outage.size <= brief_weeks or is_settled or is_deep { outage } else { [] }
 }
 
@@ -136,16 +134,17 @@ fn good_spell_from(triangle: Triangle, first: Int, ordinary: [Int], falls: [Line
 
   last = ordinary[ordinary.size - 1]
   step = changes(triangle, first, first - 1)
-  is_a_rise = 2 * step.count(change => change.now.returned > change.before.returned) >= step.size
-    and total(best_changes(triangle, first, last, ordinary)).is_clearly_up()
+  is_a_rise = 2 * step.count(change => change.actual.returned > change.expected.returned)
+      >= step.size
+    and total(best_changes(triangle, first, last, ordinary)).exceeds_by(clear_change)
   if not is_a_rise or is_end_of_dip(triangle, first, ordinary, falls) { return [] }
 
   var spell: List<Line> = [calendar_week(first)]
   for week in first + 1..triangle.weeks() {
     aged = aged_changes(triangle, week, last, ordinary)
-    has_dropped_back = total(changes(triangle, week, week - 1)).is_clearly_down()
-      and not total(changes(triangle, week, last)).is_up()
-    if has_dropped_back or (not aged.is_empty() and not total(aged).is_up()) { break }
+    has_dropped_back = total(changes(triangle, week, week - 1)).falls_short_by(clear_change)
+      and not total(changes(triangle, week, last)).is_high()
+    if has_dropped_back or (not aged.is_empty() and not total(aged).is_high()) { break }
     spell.push(calendar_week(week))
   }
 
@@ -159,12 +158,12 @@ fn is_end_of_dip(triangle: Triangle, week: Int, ordinary: [Int], falls: [Line]) 
 
   // No cohort shows what age did in the second week, so there any deep fall is taken for a dip.
   has_dipped = if last == ordinary[0] + 1 {
-    total(changes(triangle, last, earlier)).is_clearly_down(percent: deep_percent)
+    total(changes(triangle, last, earlier)).falls_short_by(deep_fall)
   } else {
     falls.has(calendar_week(last))
   }
 
-  has_dipped and not total(changes(triangle, week, earlier)).is_up()
+  has_dipped and not total(changes(triangle, week, earlier)).is_high()
 }
 
 // The ordinary weeks that came just before a step up, if all those since could have been good ones.
@@ -218,7 +217,7 @@ fn latest_match(triangle: Triangle, week: Int, ordinary: [Int], others: [Int]) -
 }
 
 fn has_risen(triangle: Triangle, week: Int) -> Bool {
-  total(changes(triangle, week, week - 1)).is_clearly_up()
+  total(changes(triangle, week, week - 1)).exceeds_by(clear_change)
 }
 
 fn has_fallen(triangle: Triangle, week: Int, ordinary: [Int]) -> Bool {
@@ -231,17 +230,17 @@ fn has_fallen(triangle: Triangle, week: Int, ordinary: [Int]) -> Bool {
 }
 
 // They're down in all, and so are several of the cohorts, or most of them.
-fn is_fall(cohorts: [Change]) -> Bool {
+fn is_fall(cohorts: [Comparison]) -> Bool {
   claim if result {
-    any change in cohorts { change.now.returned < change.before.returned }
+    any change in cohorts { change.actual.returned < change.expected.returned }
   }
 
-  down = cohorts.count(change => change.is_down())
-  total(cohorts).is_down() and (down >= several or 2 * down > cohorts.size)
+  down = cohorts.count(change => change.is_low())
+  total(cohorts).is_low() and (down >= several or 2 * down > cohorts.size)
 }
 
 // These allow for age, unless the two weeks are too far apart for any cohort to show its effect.
-fn best_changes(triangle: Triangle, week: Int, since: Int, ordinary: [Int]) -> List<Change> {
+fn best_changes(triangle: Triangle, week: Int, since: Int, ordinary: [Int]) -> List<Comparison> {
   aged = aged_changes(triangle, week, since, ordinary)
   if aged.is_empty() { changes(triangle, week, since) } else { aged }
 }

@@ -70,8 +70,8 @@ pub live counts = Triangle(@cohorts, @returning, @days)
 pub live months = FirstMonths(@cohorts, @returning, @days)
 pub live too_small = small_cohorts(@counts)
 pub live findings = diagnose(@counts)
-pub live comparison = Trend(@counts, @trend_age, @findings)
-pub live answer = @comparison.answer()
+pub live trend = Trend(@counts, @trend_age, @findings)
+pub live answer = @trend.answer()
 
 // A chart follows the other chart's filter but not its own, so that its groups can be compared.
 pub fn counts_for(group: Group) -> Triangle {

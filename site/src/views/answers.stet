@@ -72,10 +72,10 @@ view TrendAnswer() {
     <strong class.perhaps={study.answer.doubt() is not none}>{headline(study.answer)}</strong>
     <span class="caption">
       if study.answer == :too_early {
-        "Too few cohorts can be compared at week {study.comparison.age} yet."
+        "Too few cohorts can be compared at week {study.trend.age} yet."
       } else {
-        "In their week {study.comparison.age}, {rate_text(study.comparison.newer.tally)} of newer users "
-        "{study.returning.phrase}, against {rate_text(study.comparison.older.tally)} of older ones."
+        "In their week {study.trend.age}, {rate_text(study.trend.newer.tally)} of newer users "
+        "{study.returning.phrase}, against {rate_text(study.trend.older.tally)} of older ones."
         if study.answer.doubt() is some(doubt) { " {explain_doubt(doubt)}" }
       }
     </span>

@@ -3,8 +3,8 @@ import widgets/dialog { Dialog }
 import widgets/shortcuts
 import ../log/digest { most_cohorts }
 import ../log/rows { most_plans }
-import ../rules/dips { line_depth, several }
 import ../rules/small_cohorts { enough_people }
+import ../rules/thresholds { line_margin, several }
 import ../state/keys
 import ../state/reading { most_megabytes }
 
@@ -48,9 +48,9 @@ view Method() {
   <p>
     "A cell is low if it's over a tenth below its neighbors on each side. A cohort, an age or a "
     "week is blamed only if at least {several} of its cells, and most of them, are low, and "
-    "together they fall {line_depth}% short and by more than chance would explain. A week must "
-    "still be that short without any two of its cohorts. A cell where two dips cross counts for "
-    "neither, so a dip's own rate can differ from its whole line's."
+    "together they fall {line_margin.percent}% short and by more than chance would explain. A "
+    "week must still be that short without any two of its cohorts. A cell where two dips cross "
+    "counts for neither, so a dip's own rate can differ from its whole line's."
   </p>
   <p>
     "A week is blamed only if its cohorts fell below their own ordinary rates, allowing for age. "

@@ -14,8 +14,8 @@ live too_small = @spots.filter(spot => study.too_small.has(spot.cohort))
 live left_out = @spots.filter(
   spot => study.counts.has_rate(spot)
     and not @too_small.has(spot)
-    and not study.comparison.older.spots.has(spot)
-    and not study.comparison.newer.spots.has(spot)
+    and not study.trend.older.spots.has(spot)
+    and not study.trend.newer.spots.has(spot)
 )
 
 live scale = Scale.fitting(study.total_weeks, @spots.filter_map(spot => study.counts.at(spot)))
@@ -38,15 +38,15 @@ pub view TrendChart() {
       ticks={@scale.ticks(5, week_name)}
       unfinished_from={@spots.size}
     >
-      <g class="older"><Cohorts half={study.comparison.older}/></g>
-      <g class="newer"><Cohorts half={study.comparison.newer}/></g>
+      <g class="older"><Cohorts half={study.trend.older}/></g>
+      <g class="newer"><Cohorts half={study.trend.newer}/></g>
       <g class="left-out"><Dots shown={@left_out}/></g>
       <g class="too-small"><Dots shown={@too_small}/></g>
       <DecisiveCohort/>
     </Chart>
     <Legend>
-      <span class="older">"Older {rate_text(study.comparison.older.tally)}"</span>
-      <span class="newer">"Newer {rate_text(study.comparison.newer.tally)}"</span>
+      <span class="older">"Older {rate_text(study.trend.older.tally)}"</span>
+      <span class="newer">"Newer {rate_text(study.trend.newer.tally)}"</span>
       if not @left_out.is_empty() { <span class="left-out">"In a dip, so left out"</span> }
       if not @too_small.is_empty() { <span class="too-small">"Too small, so left out"</span> }
       if study.answer.doubt() is some(doubt) {
