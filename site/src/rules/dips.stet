@@ -1,8 +1,8 @@
 // Decides whether each dip follows a cohort, an age or a calendar week.
-import ./change { has_a_lower_rate }
 import ./comparison { Comparison, Margin }
 import ./evidence { Evidence, Reading, are_different_cohorts, gather }
 import ./grid { Axis, Line, Spot, lies_on, lies_on_any }
+import ./same_cohorts { has_a_lower_rate }
 import ./small_cohorts { comparable, is_too_small }
 import ./spells { Spells }
 import ./thresholds {

@@ -1,9 +1,10 @@
 // What the findings never do, whatever the log. These rules span several files, so they're proved
 // here. Nothing here is compiled into the page.
-import ./change { has_a_lower_rate, is_no_worse }
 import ./dips { diagnose }
 import ./evidence { read_cell }
 import ./grid { Axis, Line, Spot, lies_on_any }
+import ./same_ages { is_no_worse }
+import ./same_cohorts { has_a_lower_rate }
 import ./small_cohorts { comparable, is_too_small }
 import ./spells { keeps_up }
 import ./tally { below_the_nearest_is_below }

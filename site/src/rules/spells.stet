@@ -1,9 +1,8 @@
 // Follows the same cohorts from week to week, to find the calendar weeks that weren't ordinary.
-import ./change {
-  aged_changes, changes, does_as_well, does_better, has_a_lower_rate, is_no_worse, share_an_age,
-}
 import ./comparison { Comparison, total }
 import ./grid { Line }
+import ./same_ages { does_as_well, does_better, is_no_worse, share_an_age }
+import ./same_cohorts { allowing_for_age, allowing_for_age_if_known, as_counted, has_a_lower_rate }
 import ./thresholds { clear_change, deep_fall, several }
 import ./triangle { Triangle }
 
@@ -104,18 +103,19 @@ fn outage_from(triangle: Triangle, first: Int, ordinary: [Int], steps: [Int]) ->
 
   // A fall just after a rise may only be the end of it, unless it goes far below the week before.
   [.., earlier, last] = ordinary else return []
-  if total(changes(triangle, last, earlier)).is_high()
-      and not total(best_changes(triangle, first, earlier, ordinary)).falls_short_by(deep_fall) {
+  if total(as_counted(triangle, last, earlier)).is_high()
+      and not total(allowing_for_age_if_known(triangle, first, earlier, ordinary))
+        .falls_short_by(deep_fall) {
     return []
   }
 
-  fall = aged_changes(triangle, first, last, ordinary)
+  fall = allowing_for_age(triangle, first, last, ordinary)
   if not is_fall(fall) or not total(fall).falls_short_by(clear_change) { return [] }
 
   var outage: List<Line> = [calendar_week(first)]
   for week in first + 1..triangle.weeks() {
     if has_risen(triangle, week) { return outage }
-    if not is_fall(best_changes(triangle, week, last, ordinary)) { break }
+    if not is_fall(allowing_for_age_if_known(triangle, week, last, ordinary)) { break }
     if latest_match(triangle, week, ordinary, steps) is not none { break }
     outage.push(calendar_week(week))
   }
@@ -133,17 +133,17 @@ fn good_spell_from(triangle: Triangle, first: Int, ordinary: [Int], falls: [Line
   claim every line in result { line.axis == :week }
 
   last = ordinary[ordinary.size - 1]
-  step = changes(triangle, first, first - 1)
+  step = as_counted(triangle, first, first - 1)
   is_a_rise = 2 * step.count(change => change.actual.returned > change.expected.returned)
       >= step.size
-    and total(best_changes(triangle, first, last, ordinary)).exceeds_by(clear_change)
+    and total(allowing_for_age_if_known(triangle, first, last, ordinary)).exceeds_by(clear_change)
   if not is_a_rise or is_end_of_dip(triangle, first, ordinary, falls) { return [] }
 
   var spell: List<Line> = [calendar_week(first)]
   for week in first + 1..triangle.weeks() {
-    aged = aged_changes(triangle, week, last, ordinary)
-    has_dropped_back = total(changes(triangle, week, week - 1)).falls_short_by(clear_change)
-      and not total(changes(triangle, week, last)).is_high()
+    aged = allowing_for_age(triangle, week, last, ordinary)
+    has_dropped_back = total(as_counted(triangle, week, week - 1)).falls_short_by(clear_change)
+      and not total(as_counted(triangle, week, last)).is_high()
     if has_dropped_back or (not aged.is_empty() and not total(aged).is_high()) { break }
     spell.push(calendar_week(week))
   }
@@ -158,12 +158,12 @@ fn is_end_of_dip(triangle: Triangle, week: Int, ordinary: [Int], falls: [Line]) 
 
   // No cohort shows what age did in the second week, so there any deep fall is taken for a dip.
   has_dipped = if last == ordinary[0] + 1 {
-    total(changes(triangle, last, earlier)).falls_short_by(deep_fall)
+    total(as_counted(triangle, last, earlier)).falls_short_by(deep_fall)
   } else {
     falls.has(calendar_week(last))
   }
 
-  has_dipped and not total(changes(triangle, week, earlier)).is_high()
+  has_dipped and not total(as_counted(triangle, week, earlier)).is_high()
 }
 
 // The ordinary weeks that came just before a step up, if all those since could have been good ones.
@@ -217,16 +217,16 @@ fn latest_match(triangle: Triangle, week: Int, ordinary: [Int], others: [Int]) -
 }
 
 fn has_risen(triangle: Triangle, week: Int) -> Bool {
-  total(changes(triangle, week, week - 1)).exceeds_by(clear_change)
+  total(as_counted(triangle, week, week - 1)).exceeds_by(clear_change)
 }
 
 fn has_fallen(triangle: Triangle, week: Int, ordinary: [Int]) -> Bool {
   last = ordinary[ordinary.size - 1]
-  aged = aged_changes(triangle, week, last, ordinary)
+  aged = allowing_for_age(triangle, week, last, ordinary)
   if not aged.is_empty() { return is_fall(aged) }
 
   // After a long outage, age alone may leave a week below the last ordinary one.
-  is_fall(changes(triangle, week, last)) and not has_risen(triangle, week)
+  is_fall(as_counted(triangle, week, last)) and not has_risen(triangle, week)
 }
 
 // They're down in all, and so are several of the cohorts, or most of them.
@@ -237,12 +237,6 @@ fn is_fall(cohorts: [Comparison]) -> Bool {
 
   down = cohorts.count(change => change.is_low())
   total(cohorts).is_low() and (down >= several or 2 * down > cohorts.size)
-}
-
-// These allow for age, unless the two weeks are too far apart for any cohort to show its effect.
-fn best_changes(triangle: Triangle, week: Int, since: Int, ordinary: [Int]) -> List<Comparison> {
-  aged = aged_changes(triangle, week, since, ordinary)
-  if aged.is_empty() { changes(triangle, week, since) } else { aged }
 }
 
 fn calendar_week(index: Int) -> Line { Line { axis: :week, index } }
