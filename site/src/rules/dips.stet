@@ -42,7 +42,7 @@ pub fn diagnose(counts: Triangle) -> Findings {
   // A blamed week is one that fell, so some cohort's own rate is lower than it was.
   claim every dip in result.dips {
     if dip.line.axis == :week {
-      Spells(compared).falls.has(dip.line) and has_a_lower_rate(compared, dip.line.index)
+      Spells(compared).falls.has(dip.line.index) and has_a_lower_rate(compared, dip.line.index)
     }
   }
 
@@ -116,14 +116,15 @@ pub spec fn outlasts_any_two_cohorts(dip: Evidence) -> Bool {
 
 spec fn can_be_blamed(dip: Evidence, spells: Spells) -> Bool {
   is_wide_and_deep(dip)
-    and (dip.line.axis != :week or (outlasts_any_two_cohorts(dip) and spells.falls.has(dip.line)))
+    and (dip.line.axis != :week
+      or (outlasts_any_two_cohorts(dip) and spells.falls.has(dip.line.index)))
 }
 
 fn is_dip(evidence: Evidence, triangle: Triangle, spells: Spells) -> Bool {
   claim if result { can_be_blamed(evidence, spells) }
 
   // A week can be below its neighbors only because they had a good week, or are better cohorts.
-  (evidence.line.axis != :week or spells.falls.has(evidence.line))
+  (evidence.line.axis != :week or spells.falls.has(evidence.line.index))
     and stands_out(evidence, triangle)
 }
 
@@ -174,8 +175,9 @@ fn find_suspects(triangle: Triangle, spells: Spells) -> List<Line> {
   lines = Axis.all.flat_map(axis => List.filled_by(triangle.weeks(), index => Line { axis, index }))
 
   // An outage's weeks don't depend on each other, so they can all be taken at once.
-  var suspects =
-    spells.outages.filter(line => is_dip(judge(triangle, spells, line, []), triangle, spells))
+  var suspects = spells.outages
+    .map(index => Line { axis: :week, index })
+    .filter(line => is_dip(judge(triangle, spells, line, []), triangle, spells))
   loop {
     candidates = lines
       .map(line => judge(triangle, spells, line, suspects))
@@ -267,7 +269,9 @@ fn strays_in(triangle: Triangle, spells: Spells, line: Line, blamed: [Line]) -> 
 
   week = judge(triangle, spells, line, blamed)
   readings = week.readings.filter(reading => is_stray(reading, triangle))
-  if spells.falls.has(line) or not stands_out(week, triangle) { return Evidence { line, readings } }
+  if spells.falls.has(line.index) or not stands_out(week, triangle) {
+    return Evidence { line, readings }
+  }
 
   // The week is only low because its cohorts always are, so a cell needs a fall of its own.
   Evidence { line, readings: readings.filter(reading => has_slumped(reading, triangle)) }

@@ -55,7 +55,8 @@ pub proof fn two_good_weeks_blame_no_week(counts: Triangle, launch: Size, one: I
 
   // One of the three weeks before any week is ordinary.
   spec compared = comparable(counts)
-  prove every week in launch + 2..weeks { keeps_up(compared, week, launch) } by {
+  spec first_week = launch + 1
+  prove every week in first_week + 1..weeks { keeps_up(compared, week, first_week) } by {
     spec since = if week - 1 != one and week - 1 != other {
       week - 1
     } else if week - 2 != one and week - 2 != other {

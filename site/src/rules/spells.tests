@@ -6,9 +6,7 @@ fn spells_of(percents: [Int]) -> Spells {
   Spells(triangle_of(percents.size + 1, 1000, spot => 10 * by_week[spot.week()]))
 }
 
-fn outage_weeks(percents: [Int]) -> List<Int> {
-  spells_of(percents).outages.map(line => line.index)
-}
+fn outage_weeks(percents: [Int]) -> List<Int> { spells_of(percents).outages }
 
 test outage_weeks {
   []                                       => []
@@ -27,6 +25,9 @@ test outage_weeks {
   [40, 40, 40, 40, 40, 40, 34, 34, 34, 34] => [7, 8, 9, 10]
   [40, 40, 40, 40, 40, 40, 80, 40, 27, 27, 27, 27] => []
 
+  // A week that turned out to be mildly good is still one of those six.
+  [35, 35, 35, 35, 40, 35, 28, 28, 28, 28] => [7, 8, 9, 10]
+
   // It's over once returns are within a tenth of what they were, or clearly rise.
   [40, 40, 40, 40, 33, 35, 36, 36]         => [5, 6]
   [40, 40, 40, 40, 10, 10, 30, 40]         => [5, 6]
@@ -41,7 +42,7 @@ test outage_weeks {
   [40, 20, 40, 20, 20, 20]                 => []
 }
 
-fn good_weeks(percents: [Int]) -> List<Int> { spells_of(percents).good.map(line => line.index) }
+fn good_weeks(percents: [Int]) -> List<Int> { spells_of(percents).good }
 
 test good_weeks {
   [34, 34, 34, 40]                     => [4]
@@ -66,7 +67,7 @@ test good_weeks {
   [30, 30, 30, 30, 60, 60, 60, 60, 60] => []
 }
 
-fn fallen_weeks(percents: [Int]) -> List<Int> { spells_of(percents).falls.map(line => line.index) }
+fn fallen_weeks(percents: [Int]) -> List<Int> { spells_of(percents).falls }
 
 test fallen_weeks {
   [40, 40, 40, 40, 36, 40]             => []
@@ -95,5 +96,5 @@ test "a week that's only as good as a bad first cohort has fallen" {
     if spot.week() == 4 { usual / 2 } else { usual }
   })
 
-  expect Spells(triangle).falls == [calendar_week(4)]
+  expect Spells(triangle).falls == [4]
 }
