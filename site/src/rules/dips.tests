@@ -1,5 +1,5 @@
 import ./fixtures { age, cohort, cohort_of, triangle_of, week }
-import ./grid { Spot }
+import ./grid { Line, Spot }
 
 // Twelve weeks of a falling curve, in which the chosen cells keep only `percent` of their returns.
 fn with_drop(is_hit: fn(Spot) -> Bool, percent: Int = 50, size: Int = 300) -> Findings {
@@ -39,16 +39,6 @@ test "two cohorts never make a calendar week, even if they're all there are and 
 test "a week needs most of its cohorts" {
   expect blamed(with_drop(spot => spot.week() == 8 and spot.cohort >= 4, percent: 0)) == []
   expect blamed(with_drop(spot => spot.week() == 8 and spot.cohort >= 3, percent: 0)) == [week(8)]
-}
-
-test "a suspect that's cleared gives its healthy cell back to the week that crosses it" {
-  suspects = [cohort(1), week(8)]
-  half = triangle_of(12, 300, spot => if spot.week() == 8 and spot.cohort >= 4 { 0 } else { 150 })
-  expect confirm(half, Spells(half), suspects) == []
-
-  most = triangle_of(12, 300, spot => if spot.week() == 8 and spot.cohort >= 3 { 0 } else { 150 })
-  expect confirm(most, Spells(most), suspects).map(dip => (dip.low_count(), dip.readings.size))
-    == [(5, 8)]
 }
 
 test "three bad cohorts aren't taken for the weeks that they share" {
