@@ -90,7 +90,8 @@ fn Past.take_in_next(edit self) {
   }
 }
 
-// Whether a week fell. One that's down may only have dropped back to an earlier week's rates.
+// Whether a week fell. One that's down may only have dropped back to an earlier week's rates, and
+// it's taken to hold if it can't be judged.
 type Course = holds | drops_back_to(Int) | falls
 
 fn Past.course_of(self, week: Int) -> Course {
